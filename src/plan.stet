@@ -1,0 +1,88 @@
+// The steps of a chain and how often they repeat. A plain countdown is a chain of one step.
+import ./dial { max_length }
+
+pub type Length = Duration where 0s < it <= max_length, "has to be above 0, and at most 1,000 years"
+pub type RoundCount = Size where it > 0, "has to be 1 or more"
+pub type Rounds = times(RoundCount) | endless
+
+// The label may be empty.
+pub data Step { label: Text, length: Length }
+
+// A step, and the time from the start of a round to its end.
+data Stage { label: Text, end: Length }
+
+pub type Plan { stages: List<Stage>, pub readonly rounds: Rounds }
+  where stages.size > 0, every i in 1..stages.size { stages[i - 1].end < stages[i].end }
+
+// A step in one of the rounds. Both count from 0.
+pub data Position { round: Size = 0, step: Size = 0 }
+
+// Returns none if there are no steps, or if together they're too long.
+pub fn Plan.of(steps: [Step], rounds: Rounds) -> Plan? {
+  claim if result is some(plan) {
+    plan.rounds == rounds
+      and plan.step_count() == steps.size
+      and every i in 0..steps.size { plan.length_of(i) == steps[i].length }
+  }
+
+  if steps.is_empty() { return none }
+
+  var stages = List<Stage>(), end = 0s
+  for done, step in steps {
+    invariant stages.size == done and end == if done == 0 { 0s } else { stages[done - 1].end }
+    invariant every i in 0..done {
+      stages[i].end == steps[i].length + if i == 0 { 0s } else { stages[i - 1].end }
+    }
+
+    end += step.length
+    stages.push(Stage { label: step.label, end: try Length.of(end) })
+  }
+
+  Plan { stages, rounds }
+}
+
+pub fn Plan.once(length: Length) -> Plan {
+  Plan { stages: [Stage { label: "", end: length }], rounds: :times(1) }
+}
+
+pub fn Plan.step_count(self) -> Size { @stages.size }
+
+pub fn Plan.label(self, step: Size) -> Str { @stages[step].label }
+
+spec fn Plan.length_of(self, step: Size) -> Duration {
+  @end_of(Position { step }) - @start_of(Position { step })
+}
+
+fn Plan.round_length(self) -> Length { @stages[@stages.size - 1].end }
+
+// Times are counted from the start of the whole chain, so a step that's noticed late can't delay
+// the ones after it.
+pub fn Plan.end_of(self, position: Position) -> Duration {
+  require position.step < @step_count()
+
+  @round_length() * position.round + @stages[position.step].end
+}
+
+pub spec fn Plan.start_of(self, position: Position) -> Duration {
+  @round_length() * position.round
+    + if position.step == 0 { 0s } else { @stages[position.step - 1].end }
+}
+
+// The step that's in progress after this much time, if the rounds never ran out. It takes no longer
+// to find after a year than after a second.
+pub fn Plan.position_at(self, elapsed: Duration) -> Position {
+  require 0s <= elapsed
+  claim result.step < @step_count()
+  claim if dial.is_in_range(elapsed) { @start_of(result) <= elapsed < @end_of(result) }
+
+  into_round = elapsed % @round_length()
+  step = @stages.find_where(stage => stage.end > into_round)
+    else panic("the last step ends with the round")
+  Position { round: elapsed / @round_length(), step }
+}
+
+// The position of the very last step, unless the chain never ends.
+pub fn Plan.last(self) -> Position? {
+  :times(count) = @rounds else return none
+  Position { round: count - 1, step: @step_count() - 1 }
+}
