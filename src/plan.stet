@@ -86,3 +86,14 @@ pub fn Plan.last(self) -> Position? {
   :times(count) = @rounds else return none
   Position { round: count - 1, step: @step_count() - 1 }
 }
+
+pub fn Plan.previous(self, position: Position) -> Position {
+  require position.round > 0 or position.step > 0
+
+  if position.step > 0 { return Position { ..position, step: position.step - 1 } }
+  Position { round: position.round - 1, step: @step_count() - 1 }
+}
+
+pub fn Plan.steps_between(self, from: Position, to: Position) -> Int {
+  (to.round - from.round) * @step_count() + to.step - from.step
+}

@@ -1,0 +1,139 @@
+// A timer that ends: a countdown, a chain of them, or an appointment. An appointment is a countdown
+// whose dial is on the wall clock.
+import ./dial { Dial, Now, is_in_range, max_length }
+import ./plan { Length, Plan, Position }
+
+// The dial reads the time since the chain began, less any pauses and snoozes. There's one dial for
+// the whole chain, so whatever holds up one step holds up the rest.
+pub type Countdown {
+  pub readonly plan: Plan,
+  pub readonly dial: Dial,
+  // The step in progress, or the last one if the chain is finished.
+  pub readonly position: Position = Position {},
+  pub readonly is_finished: Bool = false,
+} where position.step < plan.step_count()
+
+// One or more steps have ended. The position and the time are those of the latest.
+pub data Ending { count: Int, position: Position, at: Moment }
+
+pub fn Countdown.start(take plan: Plan, now: Now) -> Countdown {
+  claim result.dial.clock is :steady and result.is_running()
+  claim if now.is_in_range() { result.left(now) == result.plan.end_of(Position {}) }
+
+  Countdown { plan, dial: Dial.start(:steady, 0s, now) }
+}
+
+// Returns none if `due` has passed, or is too far off.
+pub fn Countdown.appointment(due: Moment, now: Now) -> Countdown? {
+  claim (result is not none) == (0s < due - now.wall <= max_length)
+  claim if result is some(appointment) and now.is_in_range() {
+    appointment.is_running() and every later: Now { appointment.left(later) == due - later.wall }
+  }
+
+  Countdown { plan: Plan.once(try Length.of(due - now.wall)), dial: Dial.start(:wall, 0s, now) }
+}
+
+pub fn Countdown.is_running(self) -> Bool { not @is_finished and not @dial.is_paused() }
+
+// The time until the current step ends.
+pub fn Countdown.left(self, now: Now) -> Duration { @plan.end_of(@position) - @dial.reading(now) }
+
+// Whether the numbers are small enough for arithmetic on times to be exact.
+spec fn Countdown.is_in_range(self, now: Now) -> Bool {
+  now.is_in_range() and is_in_range(@dial.reading(now)) and is_in_range(@plan.end_of(@position))
+}
+
+// Moves past every step whose time is up.
+pub fn Countdown.advance(edit self, now: Now) -> Ending? {
+  claim (result is not none) == ((old self).is_running() and (old self).left(now) <= 0s)
+  claim if result is none { self == old self }
+
+  // Nothing overdue is left behind, and no step is passed before its time.
+  claim if (old self).is_in_range(now) and @is_running() { @left(now) > 0s }
+  claim if (old self).is_in_range(now) and result is some(ending) {
+    @plan.end_of(ending.position) <= @dial.reading(now)
+      and if @is_finished {
+        @plan.last() == ending.position
+      } else {
+        @plan.start_of(@position) == @plan.end_of(ending.position)
+      }
+  }
+
+  // Looking late doesn't move any later step.
+  claim @dial == old @dial and @plan == old @plan
+
+  if not @is_running() or @left(now) > 0s { return none }
+
+  elapsed = @dial.reading(now)
+  first = @position
+  next = @plan.position_at(elapsed)
+  latest = if @plan.last() is some(last) and next.round > last.round {
+    @is_finished = true
+    @position = last
+    last
+  } else {
+    @position = next
+    @plan.previous(next)
+  }
+
+  Ending {
+    count: @plan.steps_between(first, latest) + 1,
+    position: latest,
+    at: now.wall - (elapsed - @plan.end_of(latest)),
+  }
+}
+
+pub fn Countdown.pause(edit self, now: Now) {
+  claim not @is_running() and @is_at_same_step(old self)
+  claim every later: Now { @left(later) == (old self).left(now) }
+
+  @dial.pause(now)
+}
+
+pub fn Countdown.resume(edit self, now: Now) {
+  claim @is_running() == not @is_finished and @is_at_same_step(old self)
+  claim if (old self).is_in_range(now) { @left(now) == (old self).left(now) }
+
+  @dial.resume(now)
+}
+
+spec fn Countdown.is_at_same_step(self, other: Countdown) -> Bool {
+  @plan == other.plan
+    and @position == other.position
+    and @is_finished == other.is_finished
+    and @dial.clock == other.dial.clock
+}
+
+// Puts off the end of the current step. If the chain is finished, its last step ends again after
+// `length`. Returns false if that would leave more than the longest time that a timer can have.
+pub fn Countdown.snooze(edit self, length: Length, now: Now) -> Bool {
+  claim result == (old @is_finished or (old self).left(now) + length <= max_length)
+  claim if not result { self == old self }
+  claim if result and (old self).is_in_range(now) {
+    if old @is_finished {
+      @is_running() and @dial.clock is :steady and @left(now) == length
+    } else {
+      @is_running() == (old self).is_running()
+        and @is_at_same_step(old self)
+        and @left(now) == (old self).left(now) + length
+    }
+  }
+
+  if @is_finished {
+    // "Five more minutes" is a countdown, even after an appointment.
+    @dial = Dial.start(:steady, @plan.end_of(@position) - length, now)
+    @is_finished = false
+    return true
+  }
+
+  if @left(now) + length > max_length { return false }
+  @dial.set_back(length)
+  true
+}
+
+// Whatever the wall clock reads, a countdown has the same time left.
+pub proof fn ignores_the_wall_clock(countdown: Countdown, now: Now, wall: Moment) {
+  require countdown.dial.clock is :steady
+
+  claim countdown.left(Now { ..now, wall }) == countdown.left(now)
+}
