@@ -1,0 +1,85 @@
+// All of a user's timers. This is the daemon's whole state, and it uses no ports.
+import ./dial { Now }
+import ./timer { Change, Kind, Name, Refusal, Ring, Timer }
+
+pub type Order = start(Name, Kind) | change(Name, Change) | cancel(Name) | list(Name?) | clear
+
+// A finished timer stays on the board, so that it can be snoozed.
+pub type Board { timers: Map<Name, Timer> = Map() }
+
+pub fn Board.new() -> Board { Board {} }
+
+// Returns the timers that the order concerned, as it left them.
+pub fn Board.apply(edit self, order: Order, now: Now) -> List<Timer> {
+  claim if fails { @timers == old @timers }
+
+  // Only a cancel removes a timer that hasn't finished, and no order touches one that it doesn't
+  // name.
+  claim every name: Name {
+    if (old @timers).get(name) is some(timer)
+        and not timer.is_finished()
+        and not order.names(name) {
+      @timers.get(name) == timer
+    }
+  }
+
+  match order {
+    :start(name, kind) => {
+      if @timers.get(name) is some(timer) and not timer.is_finished() { fail Refusal.name_in_use }
+      @timers[name] = Timer.start(name, kind, now)
+      [@timers[name]]
+    }
+    :change(name, change) => {
+      edit timer = @timers.get(name) else fail Refusal.no_such_timer
+      timer.change(change, now)
+      [timer]
+    }
+    :cancel(name) => [@timers.swap_remove(name) else fail Refusal.no_such_timer]
+    :list(some(name)) => [@timers.get(name) else fail Refusal.no_such_timer]
+    :list(none) => @timers.values()
+    :clear => {
+      finished = @timers.values().filter(timer => timer.is_finished())
+      @timers.retain((_, timer) => not timer.is_finished())
+      finished
+    }
+  }
+}
+
+spec fn Order.names(self, name: Name) -> Bool {
+  self is :change(named, _) | :cancel(named) and named == name
+}
+
+// Ends every step whose time is up, and returns the rings in the order that they were due.
+pub fn Board.advance(edit self, now: Now) -> List<Ring> {
+  claim every name, timer in old @timers {
+    if timer.is_due(now) {
+      any ring in result { ring.name == timer.name }
+    } else {
+      @timers.get(name) == timer
+    }
+  }
+
+  var rings = List<Ring>()
+  for _, edit timer in @timers {
+    invariant every name, before in old @timers {
+      if not _rest.has(name) and before.is_due(now) {
+        any ring in rings { ring.name == before.name }
+      }
+    }
+
+    if timer.advance(now) is some(ring) { rings.push(ring) }
+  }
+
+  rings.sort_by(ring => ring.at)
+  rings
+}
+
+pub fn Board.next_due_in(self, now: Now) -> Duration? {
+  @timers.filter_map((_, timer) => timer.due_in(now)).min()
+}
+
+pub fn Board.has_anything_to_time(self) -> Bool {
+  claim result == any _, timer in @timers { not timer.is_finished() }
+
+  @timers.any((_, timer) => not timer.is_finished())
+}

@@ -1,0 +1,64 @@
+import ./instants { after }
+import ./plan { Plan }
+
+// Tea ends after 3 minutes and eggs after 7.
+fn breakfast() -> Board {
+  var board = Board.new()
+  _ = board.apply(:start("eggs", :countdown(Plan.once(7m))), after(0s))
+  _ = board.apply(:start("tea", :countdown(Plan.once(3m))), after(0s))
+  board
+}
+
+fn names(timers: [Timer]) -> Text { timers.map(timer => Text(timer.name)).sorted().join(" ") }
+
+test "timers ring once, in the order that they were due" {
+  var board = breakfast()
+  expect board.next_due_in(after(1m)) == 2m
+  expect board.advance(after(1h)).map(ring => ring.name) == ["tea", "eggs"]
+  expect board.advance(after(2h)).is_empty() and not board.has_anything_to_time()
+}
+
+test "a name is free again once its timer has ended" {
+  var board = breakfast()
+  expect board.apply(:start("tea", :stopwatch), after(1m)) fails Refusal.name_in_use
+  _ = board.advance(after(3m))
+  expect board.apply(:start("tea", :stopwatch), after(3m)) succeeds
+}
+
+test "a paused timer or a stopwatch is never due, but remains to be timed" {
+  var board = breakfast()
+  _ = board.apply(:cancel("eggs"), after(0s))
+  _ = board.apply(:change("tea", :pause), after(0s))
+  if each(false, true) {
+    _ = board.apply(:cancel("tea"), after(0s))
+    _ = board.apply(:start("run", :stopwatch), after(0s))
+  }
+
+  expect board.next_due_in(after(1h)) is none and board.has_anything_to_time()
+}
+
+test "clear forgets only the timers that have ended" {
+  var board = breakfast()
+  _ = board.advance(after(5m))
+  expect names(board.apply(:clear, after(5m))) == "tea"
+  expect names(board.apply(:list(none), after(5m))) == "eggs"
+}
+
+test "orders that make no sense are refused" {
+  var board = breakfast()
+  now = after(5m)
+  _ = board.advance(now)
+  _ = board.apply(:start("run", :stopwatch), now)
+
+  expect board.apply(
+    each(:cancel("x"), :list("x"), :change("x", :pause)),
+    now,
+  ) fails Refusal.no_such_timer
+  expect board.apply(:change("tea", each(:pause, :resume)), now) fails Refusal.has_ended
+  expect board.apply(:change("run", :snooze(1m)), now) fails Refusal.never_ends
+  expect board.apply(:start("x", :appointment(now.wall)), now) fails Refusal.in_the_past
+  expect board.apply(
+    :start("x", :appointment(now.wall + 24h * 400_000)),
+    now,
+  ) fails Refusal.too_far_off
+}

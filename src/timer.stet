@@ -1,0 +1,96 @@
+// One named timer of any kind, and what can be done to it.
+import ./countdown { Countdown }
+import ./dial { Dial, Now }
+import ./plan { Length, Plan }
+
+pub type Name = Text where is_name(it), "can't be blank, or have control characters"
+
+pub fn is_name(text: Str) -> Bool {
+  not text.is_blank() and not text.chars.any(c => c.is_unsafe_to_print())
+}
+
+// What to start.
+pub type Kind = countdown(Plan) | appointment(Moment) | stopwatch
+
+pub type Change = pause | resume | snooze(Length)
+
+pub table Refusal | reason: Str {
+  no_such_timer   | "there's no such timer"
+  name_in_use     | "that name is in use, so cancel it first"
+  has_ended       | "it has already ended"
+  never_ends      | "it never ends"
+  in_the_past     | "that time has passed"
+  too_far_off     | "that's more than 1,000 years away"
+}
+
+pub type State = countdown(Countdown) | stopwatch(Dial)
+
+pub type Timer {
+  pub readonly name: Name,
+  pub readonly state: State,
+  // When its latest step ended.
+  pub readonly rang_at: Moment? = none,
+}
+
+pub fn Timer.start(name: Name, kind: Kind, now: Now) -> Timer {
+  state: State = match kind {
+    :countdown(plan) => :countdown(Countdown.start(plan, now))
+    :appointment(due) if due <= now.wall => fail Refusal.in_the_past
+    :appointment(due) => :countdown(Countdown.appointment(due, now) else fail Refusal.too_far_off)
+    :stopwatch => :stopwatch(Dial.start(:steady, 0s, now))
+  }
+
+  Timer { name, state }
+}
+
+pub fn Timer.is_finished(self) -> Bool { @state is :countdown(countdown) and countdown.is_finished }
+
+pub fn Timer.is_paused(self) -> Bool {
+  match @state {
+    :countdown(countdown) => countdown.dial.is_paused()
+    :stopwatch(dial) => dial.is_paused()
+  }
+}
+
+// The time until it next ends, if it will.
+pub fn Timer.due_in(self, now: Now) -> Duration? {
+  if @state is :countdown(countdown) and countdown.is_running() {
+    countdown.left(now)
+  } else {
+    none
+  }
+}
+
+pub spec fn Timer.is_due(self, now: Now) -> Bool { @due_in(now) is some(left) and left <= 0s }
+
+pub fn Timer.change(edit self, change: Change, now: Now) {
+  claim if fails { self == old self }
+
+  if @is_finished() and change is not :snooze(_) { fail Refusal.has_ended }
+  match edit @state {
+    :countdown(countdown) => match change {
+      :pause => countdown.pause(now)
+      :resume => countdown.resume(now)
+      :snooze(length) => if not countdown.snooze(length, now) { fail Refusal.too_far_off }
+    }
+    :stopwatch(dial) => match change {
+      :pause => dial.pause(now)
+      :resume => dial.resume(now)
+      :snooze(_) => fail Refusal.never_ends
+    }
+  }
+}
+
+// A timer has reached the end of one or more steps.
+pub data Ring { name: Name, count: Int, at: Moment }
+
+pub fn Timer.advance(edit self, now: Now) -> Ring? {
+  claim (result is not none) == (old self).is_due(now)
+  claim if result is some(ring) { ring.name == old @name } else { self == old self }
+  claim if (old self).is_paused() { result is none }
+
+  :countdown(countdown) = edit @state else return none
+  ending = try countdown.advance(now)
+  @rang_at = ending.at
+  Ring { name: @name, count: ending.count, at: ending.at }
+}
