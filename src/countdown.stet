@@ -1,5 +1,6 @@
 // A timer that ends: a countdown, a chain of them, or an appointment. An appointment is a countdown
 // whose dial is on the wall clock.
+import bytes { Bytes }
 import ./dial { Dial, Now, is_in_range, max_length }
 import ./plan { Length, Plan, Position }
 
@@ -12,6 +13,8 @@ pub type Countdown {
   pub readonly position: Position = Position {},
   pub readonly is_finished: Bool = false,
 } where position.step < plan.step_count()
+
+pub Countdown is Bytes
 
 // One or more steps have ended. The position and the time are those of the latest.
 pub data Ending { count: Int, position: Position, at: Moment }

@@ -1,4 +1,5 @@
 // A dial measures time on one of two clocks, and can be paused. Every timer is built on one.
+import bytes { Bytes }
 
 // The wall clock can be set. The steady clock can't: it only counts the time that really passes.
 pub type ClockKind = steady | wall
@@ -27,6 +28,8 @@ pub spec fn Now.is_in_range(self) -> Bool {
 type Hand = running(zero: Moment) | paused(reading: Duration)
 
 pub type Dial { pub readonly clock: ClockKind, hand: Hand }
+
+pub Dial is Bytes
 
 pub fn Dial.start(clock: ClockKind, reading: Duration, now: Now) -> Dial {
   claim result.clock == clock and not result.is_paused()

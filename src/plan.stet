@@ -1,4 +1,5 @@
 // The steps of a chain and how often they repeat. A plain countdown is a chain of one step.
+import bytes { Bytes }
 import ./dial { max_length }
 
 pub type Length = Duration where 0s < it <= max_length, "has to be above 0, and at most 1,000 years"
@@ -13,6 +14,8 @@ data Stage { label: Text, end: Length }
 
 pub type Plan { stages: List<Stage>, pub readonly rounds: Rounds }
   where stages.size > 0, every i in 1..stages.size { stages[i - 1].end < stages[i].end }
+
+pub Plan is Bytes
 
 // A step in one of the rounds. Both count from 0.
 pub data Position { round: Size = 0, step: Size = 0 }

@@ -1,4 +1,5 @@
 // One named timer of any kind, and what can be done to it.
+import bytes { Bytes }
 import ./countdown { Countdown }
 import ./dial { Dial, Now }
 import ./plan { Length, Plan }
@@ -31,6 +32,8 @@ pub type Timer {
   // When its latest step ended.
   pub readonly rang_at: Moment? = none,
 }
+
+pub Timer is Bytes
 
 pub fn Timer.start(name: Name, kind: Kind, now: Now) -> Timer {
   state: State = match kind {

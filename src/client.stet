@@ -1,0 +1,100 @@
+// A command's side of the socket. It starts the daemon if there isn't one.
+import bytes
+import clock
+import error
+import exec
+import net
+import tasks
+import ./home { Home }
+import ./protocol { Message, Request }
+
+// How long to wait for a daemon that's slow or has been stopped.
+const patience = 30s
+
+const retry_delay = 20ms
+
+type Link { connection: net.Conn, received: List<u8> = [] }
+
+// Sends a request once, and returns the answer.
+pub fn call(home: Home, request: Request) -> Message {
+  var link = connect(home)
+  tasks.limit_waits(patience, () => link.ask(request))
+    else fail error.other("the daemon didn't answer, so this may or may not have been done")
+}
+
+// Racing commands may each start a daemon. All but one of those find the lock taken and exit, and
+// every command connects to the one that's left.
+fn connect(home: Home) -> Link {
+  began = Clock.monotonic()
+  var starting: exec.ChildId? = none
+  while clock.since(began) < patience {
+    if greeted(home) is some(link) { return link }
+
+    daemon = starting else start_daemon(home)
+    starting = match tasks.limit_waits(retry_delay, () => exec.wait_for_end(daemon)) {
+      :timed_out => daemon
+      :exited(0) | :killed(_) | :gone => {
+        // The daemon that held the lock may be on its way out, so another is worth starting.
+        _ = tasks.sleep(retry_delay)
+        none
+      }
+      :exited(_) => fail error.other("the daemon couldn't start, and says why in {home.log()}")
+    }
+  }
+
+  fail error.other("the daemon isn't answering at {home.socket()}")
+}
+
+// Returns none if the socket is absent or stale, or its daemon exits before it greets this command.
+fn greeted(home: Home) -> Link? {
+  tasks.limit_waits(patience, () => {
+    connection = match Net.connect(net.socket_at(home.socket()), 0) {
+      :ok(made) => made
+      :refused(_) | :timed_out | :canceled | :malformed => return none
+      :denied | :too_many => fail error.other("can't connect to {home.socket()}")
+    }
+
+    if not protocol.is_same_user(connection) {
+      fail error.other("another user is listening at {home.socket()}")
+    }
+
+    var link = Link { connection }
+    if link.next() is some(:greeting) { link } else { none }
+  })
+}
+
+// The daemon keeps nothing of this terminal's: not its signals, its streams or its working folder.
+fn start_daemon(home: Home) -> exec.ChildId {
+  options = exec.Start {
+    output: :file(home.log(), :append),
+    error: :same_as_output,
+    group: :new_session,
+    folder: home.folder,
+    argv0: "timer",  // So that ps shows "timer daemon".
+    overrides: exec.any_start(),
+  }
+
+  match exec.start_detached("/proc/self/exe daemon", options) {
+    :started(child) => child
+    :not_runnable => fail error.other("the daemon can't be run")
+    :failed(cause) => fail error.other("the daemon can't be started: {cause}")
+  }
+}
+
+// These return none if the daemon has gone, or a time limit has run out.
+fn Link.ask(edit self, request: Request) -> Message? {
+  @connection.add(protocol.frame(bytes.encode(request))) catch _ { return none }
+  @next()
+}
+
+fn Link.next(edit self) -> Message? {
+  loop {
+    if protocol.take_frame(edit @received) is some(body) {
+      return bytes.try_decode<Message>(body)
+        else fail error.other("the daemon's answer makes no sense, so it may be another version")
+    }
+
+    chunk = @connection.next() catch _ { return none }
+    @received.append(try chunk)
+  }
+}

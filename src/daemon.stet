@@ -1,0 +1,127 @@
+// The daemon's event loop, which owns the board and every connection.
+import bytes
+import clock
+import conns { Conns }
+import io
+import net
+import system
+import tasks
+import ./board { Board, Order }
+import ./clocks
+import ./dial { Now }
+import ./home { Home }
+import ./protocol { Message, Request }
+
+// A sleep doesn't notice the clock being set or the machine being suspended, so none is longer than
+// this.
+const longest_sleep = 1s
+
+// How long the daemon stays with nothing to do, so that the command that started it can connect.
+const linger = 2s
+
+type CallerId = distinct Int
+
+type Daemon {
+  board: Board,
+  connections: Conns<CallerId>,
+  // What has arrived of each request that isn't complete yet.
+  unread: Map<CallerId, List<u8>> = Map(),
+  callers_seen: Int = 0,
+}
+
+// Serves until nothing remains to be timed. Returns at once if another daemon is running.
+pub fn run(home: Home) {
+  // Only the holder of the lock may replace a socket, so two daemons never both listen.
+  claim before net.listen_at(_) { io.lock returned _ }
+
+  // The system releases the lock however this process ends, so it's never left stale.
+  _lock = io.lock("{home.folder}/", 0s) catch io.Error { reason: :busy, .. } { return }
+  listener = net.listen_at(home.socket())
+
+  limits = conns.Limits {
+    max_unsent_bytes: system.no_limit,
+    max_connections: system.no_limit,
+    idle_timeout: forever,
+    write_timeout: forever,
+  }
+
+  var daemon = Daemon { board: Board.new(), connections: Conns<CallerId>.new(limits) }
+  daemon.serve(listener)
+  io.remove(home.socket(), durable: false)
+}
+
+fn Daemon.serve(edit self, listener: net.Conn) {
+  claim if succeeds { not @board.has_anything_to_time() }
+
+  var last_needed = Clock.monotonic()
+  loop {
+    now = @catch_up()
+    if @is_needed() {
+      last_needed = Clock.monotonic()
+    } else if clock.since(last_needed) >= linger {
+      return
+    }
+
+    sleep = min(@board.next_due_in(now) else longest_sleep, longest_sleep)
+    tasks.limit_waits(sleep, () => @connections.wait_and_accept([listener.id()]))
+    while @connections.next() is some(event) { @handle(event) }
+  }
+}
+
+fn Daemon.is_needed(self) -> Bool { @board.has_anything_to_time() or not @connections.is_empty() }
+
+// Ends the timers whose time is up, and returns the time that it went by.
+fn Daemon.catch_up(edit self) -> Now {
+  now = clocks.now()
+  _ = @board.advance(now)
+  now
+}
+
+fn Daemon.handle(edit self, take event: conns.Event<CallerId>) {
+  match take event {
+    :accepted(connection, _) => if protocol.is_same_user(connection) { @greet(connection) }
+    :data(caller, chunk) => @receive(caller, chunk)
+    :read_closed(caller) => @connections.close(caller)
+    :closed(caller, _) => @unread.swap_remove(caller)
+    :writable(_) => {}
+  }
+}
+
+fn Daemon.greet(edit self, take connection: net.Conn) {
+  @callers_seen += 1
+  caller = CallerId(@callers_seen)
+  if not @connections.add(caller, connection) { panic("each caller has a new id") }
+
+  @unread[caller] = []
+  @send(caller, :greeting)
+}
+
+// A connection carries one request, and anything after that is ignored.
+fn Daemon.receive(edit self, caller: CallerId, chunk: [u8]) {
+  edit received = @unread.get(caller) else return
+  received.extend(chunk)
+  body = protocol.take_frame(edit received) else return
+  @unread.swap_remove(caller)
+
+  match bytes.try_decode<Request>(body) {
+    some(:order(order)) => @answer(caller, @carry_out(order))
+    none => @answer(caller, :failed("the daemon didn't understand, and may be another version"))
+  }
+}
+
+fn Daemon.carry_out(edit self, order: Order) -> Message {
+  // A timer whose time is up ends first, so that it can't be paused with less than nothing left.
+  now = @catch_up()
+  timers = @board.apply(order, now) catch refusal { return :refused(refusal) }
+  :done(timers, now)
+}
+
+fn Daemon.answer(edit self, caller: CallerId, message: Message) {
+  @send(caller, message)
+  @connections.close(caller)
+}
+
+// A caller that has gone needs no answer.
+fn Daemon.send(edit self, caller: CallerId, message: Message) {
+  _ = @connections.send(caller, protocol.frame(bytes.encode(message)))
+}

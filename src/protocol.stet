@@ -1,0 +1,44 @@
+// What a command and the daemon say to each other. Each message is its length in four bytes, and
+// then its encoding.
+//
+// The daemon speaks first, and from then on it doesn't exit until it has answered. So a command
+// that gets no greeting has sent nothing, and can safely try again.
+import bytes { Bytes }
+import net
+import sockets
+import unix
+import ./board { Order }
+import ./dial { Now }
+import ./timer { Refusal, Timer }
+
+pub type Request is Bytes = order(Order)
+
+pub type Message is Bytes =
+  | greeting
+  | done(List<Timer>, Now)
+  | refused(Refusal)
+  | failed(reason: Text)
+
+pub fn frame(body: [u8]) -> List<u8> { concat([u32(body.size).be_bytes(), body]) }
+
+// Removes the first message from `received`, if all of it has arrived.
+pub fn take_frame(edit received: List<u8>) -> List<u8>? {
+  end = 4 + Int(try received.be32(0))
+  body = copy (try received.slice(4, end))
+  received.remove_range(0, end)
+  body
+}
+
+pub fn is_same_user(connection: net.Conn) -> Bool {
+  Sockets.peer_credentials(connection) is :known(peer) and peer.user == Process.user()
+}
+
+test "messages come out whole, however they arrive" (bodies: List<List<u8>>) {
+  var received = List<u8>(), taken = List<List<u8>>()
+  for byte in bodies.flat_map(body => frame(body)) {
+    received.push(byte)
+    if take_frame(edit received) is some(body) { taken.push(body) }
+  }
+
+  expect taken == bodies and received.is_empty()
+}
