@@ -1,5 +1,5 @@
 // Each command, as a user sees it.
-import server/scenarios { run_command, wait }
+import server/scenarios { move_clock, run_command, wait }
 import ./machine { on_machine, refusal, timer }
 
 with scenarios
@@ -35,9 +35,79 @@ test "a mistaken command line starts nothing" {
       "start tea -1m",
       "start tea 1001y",
       "start ' ' 3m",
+      "start tea 600y 600y",
+      "start tea 3m --rounds 0",
+      "start tea 3m --rounds 2 --forever",
+      "at lunch noon",
+      "snooze tea 0s",
       "stopwatch 'a\nb'",
     )
     expect run_command(mistake).exit_code == 2
     expect timer("list") == ""
+  })
+}
+
+test "a chain goes through its steps for each round" {
+  on_machine(() => {
+    expect timer("start study work=25s rest=5s --rounds 2")
+      == "study  running  25s left  work, round 1 of 2, ends at 09:00:25\n"
+    wait(57s)
+    expect timer("list") == "study  running  3s left  rest, round 2 of 2, ends at 09:01:00\n"
+    wait(3s)
+    expect timer("clear") == "study  ended  at 09:01:00\n"
+    expect timer("list") == ""
+  })
+}
+
+test "a pause keeps the remaining time, and holds back the rest of the chain" {
+  on_machine(() => {
+    _ = timer("start study work=25s rest=5s --forever")
+    wait(10s)
+    paused = "study  paused  15s left  work, round 1\n"
+    expect timer("pause study") == paused
+    wait(1h)
+    expect timer("list") == paused
+    expect timer("resume study") == "study  running  15s left  work, round 1, ends at 10:00:25\n"
+  })
+}
+
+test "a snooze adds time, or makes an ended timer ring again" {
+  on_machine(() => {
+    _ = timer("start tea 10s")
+    expect timer("snooze tea 20s") == "tea  running  30s left  ends at 09:00:30\n"
+    wait(31s)
+    expect run_command("pause tea") == refusal("it has already ended")
+    expect timer("snooze tea") == "tea  running  5m left  ends at 09:05:31\n"
+  })
+}
+
+test "setting the clock moves an appointment, and no countdown or stopwatch" {
+  on_machine(() => {
+    _ = timer("at lunch 12:00")
+    _ = timer("stopwatch run")
+    _ = timer("start tea 3m")
+    move_clock(2h)
+    expect timer("list") == """
+      lunch  running  1h left     appointment, ends at 12:00:00
+      run    running  0s elapsed
+      tea    running  3m left     ends at 11:03:00
+
+      """
+
+    move_clock(-5h)
+    expect timer("list") == """
+      lunch  running  6h left     appointment, ends at 12:00:00
+      run    running  0s elapsed
+      tea    running  3m left     ends at 06:03:00
+
+      """
+  })
+}
+
+test "an appointment is in the terminal's time zone, and has to be in the future" {
+  on_machine(() => {
+    expect timer("TZ=JST-9 at call 19:00").contains("1h left")
+    expect timer("list").ends_with("ends at 10:00:00\n")
+    expect run_command("at late 2027-01-01T12:00") == refusal("that time has passed")
   })
 }

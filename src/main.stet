@@ -4,46 +4,88 @@ import error
 import io
 import system
 import zone
+import ./arguments
 import ./board { Order }
 import ./client
 import ./daemon
 import ./display { Display }
 import ./home { Home }
-import ./plan { Length, Plan }
+import ./plan { Length, Plan, RoundCount, Rounds }
 import ./timer { Name }
 
 // Named timers that all your terminals share.
 type Command is cli.Cli =
-  | start(name: Name, length: Length)  // start a countdown, such as 3m or 1h30m
-  | stopwatch(name: Name)              // start a stopwatch
-  | list(name: Name?)                  // show every timer, or just one
-  | cancel(name: Name)                 // stop a timer and forget it
-  | daemon                             // run the daemon, which the other commands do for you
+  | start(name: Name, steps: Steps, Repeat)  // start a countdown (3m) or a chain (work=25m rest=5m)
+  | at(name: Name, time: Text)               // make an appointment, for 14:30 or "2030-06-04 14:30"
+  | stopwatch(name: Name)                    // start a stopwatch
+  | pause(name: Name)                        // stop the time, and hold back the rest of a chain
+  | resume(name: Name)                       // go on from where it was paused
+  | snooze(name: Name, length: Length?)      // add time, or ring again (5m unless you say)
+  | list(name: Name?)                        // show every timer, or just one
+  | cancel(name: Name)                       // stop a timer and forget it
+  | clear                                    // forget the timers that have ended
+  | daemon                                   // run the daemon, which the other commands do for you
+
+type Steps = List<Text> where it.size > 0
+
+data Repeat {
+  rounds: RoundCount?,  // go through the steps this many times
+  endless: Bool,        // go through the steps until it's canceled
+} where rounds is none or not endless, "--rounds and --forever don't go together"
+
+Repeat is cli.Cli { endless as "--forever" }
+
+const usual_snooze = 5m
 
 const refused_code: u8 = 1
 const trouble_code: u8 = 3
 
 fn main() -> u8 {
-  command = cli.read<Command>("timer") catch e { return cli.report(e) }
-  run(command, Home.open()) catch e { io.report(trouble_code, "timer: {e}") }
+  run(cli.read<Command>("timer")) catch failure {
+    match failure {
+      cli.Error(mistake) => cli.report(mistake)
+      else => io.report(trouble_code, "timer: {failure}")
+    }
+  }
 }
 
-fn run(command: Command, home: Home) -> u8 {
+fn run(command: Command) -> u8 {
   match command {
-    :start(name, length) => send(home, :start(name, :countdown(Plan.once(length))))
-    :stopwatch(name) => send(home, :start(name, :stopwatch))
-    :list(name) => send(home, :list(name))
-    :cancel(name) => send(home, :cancel(name))
+    :start(name, steps, repeat) => send(:start(name, :countdown(read_plan(steps, repeat))))
+    :at(name, time) => send(:start(name, :appointment(read_moment(time))))
+    :stopwatch(name) => send(:start(name, :stopwatch))
+    :pause(name) => send(:change(name, :pause))
+    :resume(name) => send(:change(name, :resume))
+    :snooze(name, length) => send(:change(name, :snooze(length else usual_snooze)))
+    :list(name) => send(:list(name))
+    :cancel(name) => send(:cancel(name))
+    :clear => send(:clear)
     :daemon => {
-      daemon.run(home)
+      daemon.run(Home.open())
       0
     }
   }
 }
 
-fn send(home: Home, order: Order) -> u8 {
+fn read_plan(words: [Text], repeat: Repeat) -> Plan {
+  steps = words.map(
+    word => arguments.parse_step(word) else fail cli.invalid(
+      "timer",
+      "{word} isn't a step such as 3m or work=25m, of at most 1,000 years",
+    )
+  )
+  rounds: Rounds = if repeat.endless { :endless } else { :times(repeat.rounds else 1) }
+  Plan.of(steps, rounds) else fail cli.invalid("timer", "the steps add up to over 1,000 years")
+}
+
+fn read_moment(text: Str) -> Moment {
+  arguments.parse_moment(text, zone.local(system.time_zone()), Clock.now())
+    else fail cli.invalid("timer", "{text} isn't a time such as 14:30 or 2030-06-04T14:30")
+}
+
+fn send(order: Order) -> u8 {
   local_zone = zone.local(system.time_zone())
-  match client.call(home, :order(order)) {
+  match client.call(Home.open(), :order(order)) {
     :done(timers, now) => {
       display = Display { now, zone: local_zone }
       io.write_stdout(match (order, timers) {

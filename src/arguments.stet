@@ -1,0 +1,39 @@
+// Reads the steps of a chain and the time of an appointment, as people type them.
+import time
+import zone { LocalTime, Zone }
+import ./plan { Length, Step }
+import ./timer
+
+// Reads "25m" or "work=25m".
+pub fn parse_step(text: Str) -> Step? {
+  (label, length) = match text.cut_last('=') {
+    (before, some(after)) => if timer.is_name(before) { (before, after) } else { return none }
+    (whole, none) => ("", whole)
+  }
+
+  Step { label, length: try Length.of(try time.parse_duration(length)) }
+}
+
+// Reads a date and time, or a time of day, which means the next time that the clock shows it.
+pub fn parse_moment(text: Str, local_zone: Zone, now: Moment) -> Moment? {
+  time_of_day = time.TimeOfDay.parse(text) else {
+    parsed = try zone.parse_iso8601(text)
+    return next_instant(parsed.moment_in(local_zone), now)
+  }
+
+  today = local_zone.to_local(now).date
+  due = next_instant(local_zone.to_moment(LocalTime { date: today, time: time_of_day }), now)
+  if due > now { return due }
+
+  tomorrow = LocalTime { date: try today.plus_days(1), time: time_of_day }
+  next_instant(local_zone.to_moment(tomorrow), now)
+}
+
+// When the clocks change, they show some times twice and skip others.
+fn next_instant(instants: zone.LocalResult, now: Moment) -> Moment {
+  match instants {
+    :unique(only) => only
+    :ambiguous(first, second) => if first > now { first } else { second }
+    :skipped(_, later) => later
+  }
+}
