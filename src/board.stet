@@ -1,4 +1,5 @@
 // All of a user's timers. This is the daemon's whole state, and it uses no ports.
+import bytes { Bytes }
 import ./dial { Now }
 import ./timer { Change, Kind, Name, Refusal, Ring, Timer }
 
@@ -6,6 +7,8 @@ pub type Order = start(Name, Kind) | change(Name, Change) | cancel(Name) | list(
 
 // A finished timer stays on the board, so that it can be snoozed.
 pub type Board { timers: Map<Name, Timer> = Map() }
+
+pub Board is Bytes
 
 pub fn Board.new() -> Board { Board {} }
 

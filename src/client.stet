@@ -3,7 +3,9 @@ import bytes
 import clock
 import error
 import exec
+import io
 import net
+import system
 import tasks
 import ./home { Home }
 import ./protocol { Message, Request }
@@ -38,7 +40,7 @@ fn connect(home: Home) -> Link {
         _ = tasks.sleep(retry_delay)
         none
       }
-      :exited(_) => fail error.other("the daemon couldn't start, and says why in {home.log()}")
+      :exited(_) => fail error.other("the daemon couldn't start: {last_log_line(home)}")
     }
   }
 
@@ -79,6 +81,12 @@ fn start_daemon(home: Home) -> exec.ChildId {
     :not_runnable => fail error.other("the daemon can't be run")
     :failed(cause) => fail error.other("the daemon can't be started: {cause}")
   }
+}
+
+fn last_log_line(home: Home) -> LogLine {
+  var line = ""
+  io.reader(home.log()).each_line(next => line = next.utf8_lossy())
+  system.unquoted_line(line.trim_prefix("timer: "))
 }
 
 // These return none if the daemon has gone, or a time limit has run out.

@@ -7,10 +7,11 @@ import net
 import system
 import tasks
 import ./board { Board, Order }
-import ./clocks
+import ./clocks { Boot }
 import ./dial { Now }
 import ./home { Home }
 import ./protocol { Message, Request }
+import ./store { Saved }
 
 // A sleep doesn't notice the clock being set or the machine being suspended, so none is longer than
 // this.
@@ -22,7 +23,12 @@ const linger = 2s
 type CallerId = distinct Int
 
 type Daemon {
+  home: Home,
+  boot: Boot,
   board: Board,
+  // When the board was saved, or none if the file may differ from it.
+  saved_at: Now?,
+  is_disk_failing: Bool = false,
   connections: Conns<CallerId>,
   // What has arrived of each request that isn't complete yet.
   unread: Map<CallerId, List<u8>> = Map(),
@@ -38,16 +44,27 @@ pub fn run(home: Home) {
   _lock = io.lock("{home.folder}/", 0s) catch io.Error { reason: :busy, .. } { return }
   listener = net.listen_at(home.socket())
 
-  limits = conns.Limits {
+  var daemon = Daemon.load(home)
+  daemon.serve(listener)
+  io.remove(home.socket(), durable: false)
+}
+
+fn Daemon.load(home: Home) -> Daemon {
+  connections = Conns<CallerId>.new(conns.Limits {
     max_unsent_bytes: system.no_limit,
     max_connections: system.no_limit,
     idle_timeout: forever,
     write_timeout: forever,
+  })
+
+  sample = clocks.sample()
+  Saved { board, boot, at } = store.load(home) else {
+    first = Boot.first(sample)
+    return Daemon { home, boot: first, board: Board.new(), saved_at: first.now(), connections }
   }
 
-  var daemon = Daemon { board: Board.new(), connections: Conns<CallerId>.new(limits) }
-  daemon.serve(listener)
-  io.remove(home.socket(), durable: false)
+  saved_at = if boot.id == sample.boot_id { at } else { none }
+  Daemon { home, boot: boot.carried_to(at, sample), board, saved_at, connections }
 }
 
 fn Daemon.serve(edit self, listener: net.Conn) {
@@ -68,13 +85,38 @@ fn Daemon.serve(edit self, listener: net.Conn) {
   }
 }
 
-fn Daemon.is_needed(self) -> Bool { @board.has_anything_to_time() or not @connections.is_empty() }
+fn Daemon.is_needed(self) -> Bool {
+  @board.has_anything_to_time() or not @connections.is_empty() or @saved_at is none
+}
 
 // Ends the timers whose time is up, and returns the time that it went by.
 fn Daemon.catch_up(edit self) -> Now {
-  now = clocks.now()
-  _ = @board.advance(now)
+  now = @boot.now()
+  if not @board.advance(now).is_empty() { @saved_at = none }
+  @save_if_stale(now)
   now
+}
+
+// The file's record of the wall clock measures a reboot, so it goes stale when that clock is set.
+// Timers go on ending while the disk fails, and this tries again each time.
+fn Daemon.save_if_stale(edit self, now: Now) {
+  if @saved_at is some(at) and not clocks.was_set_between(at, now) { return }
+
+  @save(@board, now) catch e {
+    if not @is_disk_failing { Log.line("timer: the timers couldn't be saved: {e}") }
+    @is_disk_failing = true
+  }
+}
+
+// Makes `board` the daemon's, once it's on the disk.
+fn Daemon.save(edit self, take board: Board, now: Now) {
+  @saved_at = none  // A save that fails may still have replaced the file.
+  saved = Saved { board, boot: @boot, at: now }
+  store.save(@home, saved)
+
+  @board = saved.board
+  @saved_at = now
+  @is_disk_failing = false
 }
 
 fn Daemon.handle(edit self, take event: conns.Event<CallerId>) {
@@ -103,16 +145,29 @@ fn Daemon.receive(edit self, caller: CallerId, chunk: [u8]) {
   body = protocol.take_frame(edit received) else return
   @unread.swap_remove(caller)
 
+  // A timer whose time is up ends first, so that it can't be paused with less than nothing left.
+  now = @catch_up()
   match bytes.try_decode<Request>(body) {
-    some(:order(order)) => @answer(caller, @carry_out(order))
+    some(:order(order)) => @answer(caller, @carry_out(order, now))
     none => @answer(caller, :failed("the daemon didn't understand, and may be another version"))
   }
 }
 
-fn Daemon.carry_out(edit self, order: Order) -> Message {
-  // A timer whose time is up ends first, so that it can't be paused with less than nothing left.
-  now = @catch_up()
-  timers = @board.apply(order, now) catch refusal { return :refused(refusal) }
+fn Daemon.carry_out(edit self, order: Order, now: Now) -> Message {
+  claim if result is :done(_, _) and order is not :list(_) {
+    last store.save(_, saved) returned _ and identical(saved.board, @board)
+  }
+
+  claim if result is not :done(_, _) { identical(@board, old @board) }
+
+  var changed = copy @board
+  timers = changed.apply(order, now) catch refusal { return :refused(refusal) }
+  if order is not :list(_) {
+    @save(changed, now) catch e {
+      return :failed("nothing was changed, since it couldn't be saved: {e}")
+    }
+  }
+
   :done(timers, now)
 }
 

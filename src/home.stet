@@ -27,4 +27,6 @@ pub fn Home.open() -> Home {
 
 pub fn Home.socket(self) -> Path { "{@folder}/socket" }
 
+pub fn Home.state(self) -> Path { "{@folder}/state" }
+
 pub fn Home.log(self) -> Path { "{@folder}/log" }

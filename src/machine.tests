@@ -1,16 +1,39 @@
 // Helpers for scenes, which run the real commands and the real daemon on a simulated machine.
 import io
-import server/scenarios { CommandResult, main_host, run_command }
+import unix
+import server/scenarios { CommandResult, main_host, read_file, run_command, wait, write_file }
 import ./main
+
+pub const state_file = "/home/ann/.local/state/timer/state"
+const boot_id_file = "/proc/sys/kernel/random/boot_id"
 
 pub fn on_machine(scene: fn()) {
   scenarios.run(
     main.main,
     autostart: false,
     settings: ["HOME=/home/ann", "TZ=UTC"],
-    other_programs: _ => main.main(),
+    files: [(boot_id_file, "0")],
+    other_programs: _ => run_daemon(),
     scene,
   )
+}
+
+// A simulated machine's uptime doesn't start again at a reboot, as a real one's does. So the boot
+// id is the uptime at which the machine booted, and the daemon's clock has that taken off.
+type Rebooted { at_nanos: Int }
+
+Rebooted is Process {
+  forward pid, user, group, identity, groups, is_alive, resource_limit, priority, host_name
+  forward program_name, program_path, system, uname, cpu_count, cpus, resource_usage
+
+  fn read_clock(self, which: unix.SystemClock) -> Int {
+    Process.read_clock(which) - if which is :since_boot { @at_nanos } else { 0 }
+  }
+}
+
+fn run_daemon() -> u8 {
+  at_nanos = read_file(boot_id_file)?.to_int() else panic("the boot id is a number")
+  with Process = Rebooted { at_nanos } { main.main() }
 }
 
 // Runs a command that has to succeed without complaint, and returns what it printed.
@@ -29,4 +52,12 @@ pub fn daemon_is_running() -> Bool {
     _ = io.lock("/home/ann/.local/state/timer/", 0s) catch e { return e.reason is :busy }
     false
   })
+}
+
+// Cuts the power for this long.
+pub fn reboot(time_off: Duration) {
+  main_host().power_loss()
+  wait(time_off)
+  write_file(boot_id_file, "{main_host().run_function(() => Process.read_clock(:since_boot))}")
+  main_host().start()
 }
