@@ -1,12 +1,12 @@
 // All of a user's timers. This is the daemon's whole state, and it uses no ports.
 import bytes { Bytes }
 import ./dial { Now }
-import ./timer { Change, Kind, Name, Refusal, Ring, Timer }
+import ./timer { Change, Kind, Name, Refusal, Ring, Ticket, Timer }
 
 pub type Order = start(Name, Kind) | change(Name, Change) | cancel(Name) | list(Name?) | clear
 
 // A finished timer stays on the board, so that it can be snoozed.
-pub type Board { timers: Map<Name, Timer> = Map() }
+pub type Board { timers: Map<Name, Timer> = Map(), timers_started: Size = 0 }
 
 pub Board is Bytes
 
@@ -29,7 +29,8 @@ pub fn Board.apply(edit self, order: Order, now: Now) -> List<Timer> {
   match order {
     :start(name, kind) => {
       if @timers.get(name) is some(timer) and not timer.is_finished() { fail Refusal.name_in_use }
-      @timers[name] = Timer.start(name, kind, now)
+      @timers[name] = Timer.start(name, @timers_started, kind, now)
+      @timers_started += 1
       [@timers[name]]
     }
     :change(name, change) => {
@@ -56,7 +57,7 @@ spec fn Order.names(self, name: Name) -> Bool {
 pub fn Board.advance(edit self, now: Now) -> List<Ring> {
   claim every name, timer in old @timers {
     if timer.is_due(now) {
-      any ring in result { ring.name == timer.name }
+      any ring in result { ring.timer.name == timer.name }
     } else {
       @timers.get(name) == timer
     }
@@ -66,15 +67,27 @@ pub fn Board.advance(edit self, now: Now) -> List<Ring> {
   for _, edit timer in @timers {
     invariant every name, before in old @timers {
       if not _rest.has(name) and before.is_due(now) {
-        any ring in rings { ring.name == before.name }
+        any ring in rings { ring.timer.name == before.name }
       }
     }
 
     if timer.advance(now) is some(ring) { rings.push(ring) }
   }
 
-  rings.sort_by(ring => ring.at)
+  rings.sort_by(ring => ring.ending.at)
   rings
+}
+
+pub fn Board.ticket(self, name: Name, is_for_whole_chain: Bool) -> Ticket {
+  timer = @timers.get(name) else fail Refusal.no_such_timer
+  timer.ticket(is_for_whole_chain)
+}
+
+// Returns none while the ticket's holder has to go on waiting.
+pub fn Board.ring_for(self, ticket: Ticket) -> Ring? {
+  timer = @timers.get(ticket.name) else fail Refusal.canceled
+  if timer.serial != ticket.serial { fail Refusal.canceled }
+  timer.ring_for(ticket)
 }
 
 pub fn Board.next_due_in(self, now: Now) -> Duration? {

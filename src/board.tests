@@ -14,7 +14,7 @@ fn names(timers: [Timer]) -> Text { timers.map(timer => Text(timer.name)).sorted
 test "timers ring once, in the order that they were due" {
   var board = breakfast()
   expect board.next_due_in(after(1m)) == 2m
-  expect board.advance(after(1h)).map(ring => ring.name) == ["tea", "eggs"]
+  expect board.advance(after(1h)).map(ring => ring.timer.name) == ["tea", "eggs"]
   expect board.advance(after(2h)).is_empty() and not board.has_anything_to_time()
 }
 
@@ -61,4 +61,15 @@ test "orders that make no sense are refused" {
     :start("x", :appointment(now.wall + 24h * 400_000)),
     now,
   ) fails Refusal.too_far_off
+}
+
+test "a ticket is for one timer, and not for the next of its name" {
+  var board = breakfast()
+  ticket = board.ticket("tea", false)
+  expect board.ring_for(ticket) is none
+
+  _ = board.apply(:cancel("tea"), after(1m))
+  _ = board.apply(:start("tea", :countdown(Plan.once(1s))), after(1m))
+  _ = board.advance(after(2m))
+  expect board.ring_for(ticket) fails Refusal.canceled
 }

@@ -17,11 +17,20 @@ const retry_delay = 20ms
 
 type Link { connection: net.Conn, received: List<u8> = [] }
 
-// Sends a request once, and returns the answer.
+// Sends a request once, and returns the last answer to it.
 pub fn call(home: Home, request: Request) -> Message {
   var link = connect(home)
-  tasks.limit_waits(patience, () => link.ask(request))
+  answer = tasks.limit_waits(patience, () => link.ask(request))
     else fail error.other("the daemon didn't answer, so this may or may not have been done")
+  :waiting(ticket) = answer else return answer
+
+  // A waiter whose daemon dies starts another, so it still wakes on time.
+  var outcome = link.next()
+  loop {
+    if outcome is some(message) { return message }
+    link = connect(home)
+    outcome = link.ask(:keep_waiting(ticket))
+  }
 }
 
 // Racing commands may each start a daemon. All but one of those find the lock taken and exit, and

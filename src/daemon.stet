@@ -12,6 +12,7 @@ import ./dial { Now }
 import ./home { Home }
 import ./protocol { Message, Request }
 import ./store { Saved }
+import ./timer { Ticket }
 
 // A sleep doesn't notice the clock being set or the machine being suspended, so none is longer than
 // this.
@@ -32,6 +33,7 @@ type Daemon {
   connections: Conns<CallerId>,
   // What has arrived of each request that isn't complete yet.
   unread: Map<CallerId, List<u8>> = Map(),
+  waiters: Map<CallerId, Ticket> = Map(),
   callers_seen: Int = 0,
 }
 
@@ -92,9 +94,22 @@ fn Daemon.is_needed(self) -> Bool {
 // Ends the timers whose time is up, and returns the time that it went by.
 fn Daemon.catch_up(edit self) -> Now {
   now = @boot.now()
-  if not @board.advance(now).is_empty() { @saved_at = none }
+  if not @board.advance(now).is_empty() {
+    @saved_at = none
+    @wake_waiters(now)
+  }
+
   @save_if_stale(now)
   now
+}
+
+fn Daemon.wake_waiters(edit self, now: Now) {
+  for caller, ticket in copy @waiters { @wake_or_hold(caller, ticket, now) }
+}
+
+fn Daemon.wake_or_hold(edit self, caller: CallerId, ticket: Ticket, now: Now) {
+  rang = @board.ring_for(ticket) catch refusal { return @answer(caller, :refused(refusal)) }
+  if rang is some(ring) { @answer(caller, :rang(ring, now)) } else { @waiters[caller] = ticket }
 }
 
 // The file's record of the wall clock measures a reboot, so it goes stale when that clock is set.
@@ -124,7 +139,10 @@ fn Daemon.handle(edit self, take event: conns.Event<CallerId>) {
     :accepted(connection, _) => if protocol.is_same_user(connection) { @greet(connection) }
     :data(caller, chunk) => @receive(caller, chunk)
     :read_closed(caller) => @connections.close(caller)
-    :closed(caller, _) => @unread.swap_remove(caller)
+    :closed(caller, _) => {
+      @unread.swap_remove(caller)
+      @waiters.swap_remove(caller)
+    }
     :writable(_) => {}
   }
 }
@@ -148,7 +166,19 @@ fn Daemon.receive(edit self, caller: CallerId, chunk: [u8]) {
   // A timer whose time is up ends first, so that it can't be paused with less than nothing left.
   now = @catch_up()
   match bytes.try_decode<Request>(body) {
-    some(:order(order)) => @answer(caller, @carry_out(order, now))
+    some(:order(order)) => {
+      @answer(caller, @carry_out(order, now))
+      if order is :cancel(_) { @wake_waiters(now) }
+    }
+    some(:wait(name, is_for_whole_chain)) => {
+      ticket = @board.ticket(name, is_for_whole_chain) catch refusal {
+        return @answer(caller, :refused(refusal))
+      }
+
+      @send(caller, :waiting(ticket))
+      @wake_or_hold(caller, ticket, now)
+    }
+    some(:keep_waiting(ticket)) => @wake_or_hold(caller, ticket, now)
     none => @answer(caller, :failed("the daemon didn't understand, and may be another version"))
   }
 }
@@ -172,6 +202,7 @@ fn Daemon.carry_out(edit self, order: Order, now: Now) -> Message {
 }
 
 fn Daemon.answer(edit self, caller: CallerId, message: Message) {
+  @waiters.swap_remove(caller)
   @send(caller, message)
   @connections.close(caller)
 }

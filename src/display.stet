@@ -4,7 +4,7 @@ import zone { Zone }
 import ./countdown { Countdown }
 import ./dial { Now }
 import ./plan { Plan, Position }
-import ./timer { Timer }
+import ./timer { Ring, Timer }
 
 // Shows timers as they are at one instant, in the reader's time zone.
 pub data Display { now: Now, zone: Zone }
@@ -20,9 +20,19 @@ pub fn Display.canceled(self, timer: Timer) -> Text {
   "{timer.name} is canceled, with {@reading(timer)}\n"
 }
 
+pub fn Display.ring(self, ring: Ring) -> Text {
+  var text = Text(ring.timer.name)
+  if ring.timer.state is :countdown(countdown) {
+    notes = step_notes(countdown.plan, ring.ending.position)
+    if not notes.is_empty() { text.add(" ({notes.join(", ")})") }
+  }
+
+  "{text} ended at {@clock_time(ring.ending.at)}"
+}
+
 fn Display.row(self, timer: Timer) -> List<Text> {
-  if timer.is_finished() and timer.rang_at is some(at) {
-    return [timer.name, "ended", "at {@clock_time(at)}"]
+  if timer.is_finished() and timer.last_ending is some(ending) {
+    return [timer.name, "ended", "at {@clock_time(ending.at)}"]
   }
 
   var row: List<Text> = [

@@ -1,10 +1,13 @@
 // Helpers for scenes, which run the real commands and the real daemon on a simulated machine.
 import io
 import unix
-import server/scenarios { CommandResult, main_host, read_file, run_command, wait, write_file }
+import server/scenarios {
+  CommandResult, main_host, process_with_pid, read_file, run_command, wait, write_file,
+}
 import ./main
 
 pub const state_file = "/home/ann/.local/state/timer/state"
+const pid_file = "/daemon.pid"
 const boot_id_file = "/proc/sys/kernel/random/boot_id"
 
 pub fn on_machine(scene: fn()) {
@@ -33,6 +36,7 @@ Rebooted is Process {
 
 fn run_daemon() -> u8 {
   at_nanos = read_file(boot_id_file)?.to_int() else panic("the boot id is a number")
+  write_file(pid_file, "{Process.pid()}")
   with Process = Rebooted { at_nanos } { main.main() }
 }
 
@@ -60,4 +64,10 @@ pub fn reboot(time_off: Duration) {
   wait(time_off)
   write_file(boot_id_file, "{main_host().run_function(() => Process.read_clock(:since_boot))}")
   main_host().start()
+}
+
+// Kills the latest daemon to start, and no other process.
+pub fn kill_daemon() {
+  pid = read_file(pid_file)?.to_int() else panic("a daemon has started")
+  process_with_pid(pid).signal(:kill)
 }

@@ -11,20 +11,22 @@ import ./daemon
 import ./display { Display }
 import ./home { Home }
 import ./plan { Length, Plan, RoundCount, Rounds }
+import ./protocol { Request }
 import ./timer { Name }
 
 // Named timers that all your terminals share.
 type Command is cli.Cli =
   | start(name: Name, steps: Steps, Repeat)  // start a countdown (3m) or a chain (work=25m rest=5m)
-  | at(name: Name, time: Text)               // make an appointment, for 14:30 or "2030-06-04 14:30"
-  | stopwatch(name: Name)                    // start a stopwatch
-  | pause(name: Name)                        // stop the time, and hold back the rest of a chain
-  | resume(name: Name)                       // go on from where it was paused
-  | snooze(name: Name, length: Length?)      // add time, or ring again (5m unless you say)
-  | list(name: Name?)                        // show every timer, or just one
-  | cancel(name: Name)                       // stop a timer and forget it
-  | clear                                    // forget the timers that have ended
-  | daemon                                   // run the daemon, which the other commands do for you
+  | at(name: Name, time: Text)  // make an appointment, for 14:30 or "2030-06-04 14:30"
+  | stopwatch(name: Name)  // start a stopwatch
+  | pause(name: Name)  // stop the time, and hold back the rest of a chain
+  | resume(name: Name)  // go on from where it was paused
+  | snooze(name: Name, length: Length?)  // add time, or ring again (5m unless you say)
+  | wait(name: Name, Wait)  // wait until a timer, or the current step of a chain, ends
+  | list(name: Name?)  // show every timer, or just one
+  | cancel(name: Name)  // stop a timer and forget it
+  | clear  // forget the timers that have ended
+  | daemon  // run the daemon, which the other commands do for you
 
 type Steps = List<Text> where it.size > 0
 
@@ -34,6 +36,10 @@ data Repeat {
 } where rounds is none or not endless, "--rounds and --forever don't go together"
 
 Repeat is cli.Cli { endless as "--forever" }
+
+data Wait {
+  all: Bool,  // wait for the last step of the last round
+}
 
 const usual_snooze = 5m
 
@@ -51,15 +57,16 @@ fn main() -> u8 {
 
 fn run(command: Command) -> u8 {
   match command {
-    :start(name, steps, repeat) => send(:start(name, :countdown(read_plan(steps, repeat))))
-    :at(name, time) => send(:start(name, :appointment(read_moment(time))))
-    :stopwatch(name) => send(:start(name, :stopwatch))
-    :pause(name) => send(:change(name, :pause))
-    :resume(name) => send(:change(name, :resume))
-    :snooze(name, length) => send(:change(name, :snooze(length else usual_snooze)))
-    :list(name) => send(:list(name))
-    :cancel(name) => send(:cancel(name))
-    :clear => send(:clear)
+    :start(name, steps, repeat) => send_order(:start(name, :countdown(read_plan(steps, repeat))))
+    :at(name, time) => send_order(:start(name, :appointment(read_moment(time))))
+    :stopwatch(name) => send_order(:start(name, :stopwatch))
+    :pause(name) => send_order(:change(name, :pause))
+    :resume(name) => send_order(:change(name, :resume))
+    :snooze(name, length) => send_order(:change(name, :snooze(length else usual_snooze)))
+    :wait(name, options) => send(:wait(name, options.all))
+    :list(name) => send_order(:list(name))
+    :cancel(name) => send_order(:cancel(name))
+    :clear => send_order(:clear)
     :daemon => {
       daemon.run(Home.open())
       0
@@ -83,20 +90,21 @@ fn read_moment(text: Str) -> Moment {
     else fail cli.invalid("timer", "{text} isn't a time such as 14:30 or 2030-06-04T14:30")
 }
 
-fn send(order: Order) -> u8 {
-  local_zone = zone.local(system.time_zone())
-  match client.call(Home.open(), :order(order)) {
-    :done(timers, now) => {
-      display = Display { now, zone: local_zone }
-      io.write_stdout(match (order, timers) {
-        (:cancel(_), [canceled]) => display.canceled(canceled)
-        else => display.table(timers)
-      })
+fn send_order(order: Order) -> u8 { send(:order(order)) }
 
-      0
-    }
-    :refused(refusal) => io.report(refused_code, "timer: {system.unquoted_line(refusal.reason)}")
+fn send(request: Request) -> u8 {
+  local_zone = zone.local(system.time_zone())
+  output = match client.call(Home.open(), request) {
+    :done([canceled], now) if request is :order(:cancel(_)) =>
+      Display { now, zone: local_zone }.canceled(canceled)
+    :done(timers, now) => Display { now, zone: local_zone }.table(timers)
+    :rang(ring, now) => Display { now, zone: local_zone }.ring(ring) + "\n"
+    :refused(refusal) =>
+      return io.report(refused_code, "timer: {system.unquoted_line(refusal.reason)}")
     :failed(reason) => fail error.other(system.unquoted_line(reason))
-    :greeting => fail error.other("the daemon answered out of turn")
+    :greeting | :waiting(_) => fail error.other("the daemon answered out of turn")
   }
+
+  io.write_stdout(output)
+  0
 }

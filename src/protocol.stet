@@ -9,13 +9,18 @@ import sockets
 import unix
 import ./board { Order }
 import ./dial { Now }
-import ./timer { Refusal, Timer }
+import ./timer { Name, Refusal, Ring, Ticket, Timer }
 
-pub type Request is Bytes = order(Order)
+pub type Request is Bytes =
+  | order(Order)
+  | wait(Name, is_for_whole_chain: Bool)
+  | keep_waiting(Ticket)
 
 pub type Message is Bytes =
   | greeting
   | done(List<Timer>, Now)
+  | waiting(Ticket)
+  | rang(Ring, Now)
   | refused(Refusal)
   | failed(reason: Text)
 

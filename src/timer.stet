@@ -1,6 +1,6 @@
 // One named timer of any kind, and what can be done to it.
 import bytes { Bytes }
-import ./countdown { Countdown }
+import ./countdown { Countdown, Ending }
 import ./dial { Dial, Now }
 import ./plan { Length, Plan }
 
@@ -20,6 +20,7 @@ pub table Refusal | reason: Str {
   name_in_use     | "that name is in use, so cancel it first"
   has_ended       | "it has already ended"
   never_ends      | "it never ends"
+  canceled        | "it was canceled"
   in_the_past     | "that time has passed"
   too_far_off     | "that's more than 1,000 years away"
 }
@@ -29,13 +30,16 @@ pub type State = countdown(Countdown) | stopwatch(Dial)
 pub type Timer {
   pub readonly name: Name,
   pub readonly state: State,
-  // When its latest step ended.
-  pub readonly rang_at: Moment? = none,
+  // Tells it from earlier and later timers of the same name.
+  pub readonly serial: Size,
+  // How many steps have ended in all, and the latest of them.
+  pub readonly ending_count: Size = 0,
+  pub readonly last_ending: Ending? = none,
 }
 
 pub Timer is Bytes
 
-pub fn Timer.start(name: Name, kind: Kind, now: Now) -> Timer {
+pub fn Timer.start(name: Name, serial: Size, kind: Kind, now: Now) -> Timer {
   state: State = match kind {
     :countdown(plan) => :countdown(Countdown.start(plan, now))
     :appointment(due) if due <= now.wall => fail Refusal.in_the_past
@@ -43,7 +47,7 @@ pub fn Timer.start(name: Name, kind: Kind, now: Now) -> Timer {
     :stopwatch => :stopwatch(Dial.start(:steady, 0s, now))
   }
 
-  Timer { name, state }
+  Timer { name, state, serial }
 }
 
 pub fn Timer.is_finished(self) -> Bool { @state is :countdown(countdown) and countdown.is_finished }
@@ -85,15 +89,39 @@ pub fn Timer.change(edit self, change: Change, now: Now) {
 }
 
 // A timer has reached the end of one or more steps.
-pub data Ring { name: Name, count: Int, at: Moment }
+pub data Ring { timer: Timer, ending: Ending }
 
 pub fn Timer.advance(edit self, now: Now) -> Ring? {
   claim (result is not none) == (old self).is_due(now)
-  claim if result is some(ring) { ring.name == old @name } else { self == old self }
+  claim if result is some(ring) {
+    ring.timer == self and @name == old @name
+  } else {
+    self == old self
+  }
+
   claim if (old self).is_paused() { result is none }
 
   :countdown(countdown) = edit @state else return none
   ending = try countdown.advance(now)
-  @rang_at = ending.at
-  Ring { name: @name, count: ending.count, at: ending.at }
+  @ending_count += ending.count
+  @last_ending = ending
+  Ring { timer: self, ending }
+}
+
+// What a waiter is waiting for. It still means the same after the daemon has been restarted.
+pub data Ticket { name: Name, serial: Size, endings_seen: Size, is_for_whole_chain: Bool }
+
+// A timer that's already finished gives a ticket for its last ending, so the wait is over at once.
+pub fn Timer.ticket(self, is_for_whole_chain: Bool) -> Ticket {
+  :countdown(countdown) = @state else fail Refusal.never_ends
+  if is_for_whole_chain and countdown.plan.rounds is :endless { fail Refusal.never_ends }
+
+  endings_seen = if countdown.is_finished { 0 } else { @ending_count }
+  Ticket { name: @name, serial: @serial, endings_seen, is_for_whole_chain }
+}
+
+pub fn Timer.ring_for(self, ticket: Ticket) -> Ring? {
+  if @ending_count <= ticket.endings_seen { return none }
+  if ticket.is_for_whole_chain and not @is_finished() { return none }
+  Ring { timer: self, ending: try @last_ending }
 }

@@ -1,0 +1,93 @@
+// Commands that wait for a timer to end.
+import server/scenarios { CommandResult, main_host, move_clock, run_command, start_command, wait }
+import ./machine { daemon_is_running, kill_daemon, on_machine, refusal, timer }
+
+with scenarios
+
+test "every waiter wakes when the timer ends, and none before" {
+  on_machine(() => {
+    _ = timer("start tea 10s")
+    waiters = [start_command("wait tea"), start_command("wait tea"), start_command("wait tea")]
+    wait(9.9s)
+    expect waiters.all(waiter => waiter.exit_code() is none)
+    wait(150ms)
+    expect waiters.all(waiter => waiter.exit_code() == 0)
+    expect waiters.all(waiter => waiter.stdout() == "tea ended at 09:00:10\n")
+
+    wait(1m)
+    expect timer("wait tea") == "tea ended at 09:00:10\n"
+  })
+}
+
+test "a pause or a snooze holds a waiter" {
+  on_machine(() => {
+    _ = timer("start tea 10s")
+    waiter = start_command("wait tea")
+    _ = timer("pause tea")
+    wait(1m)
+    _ = timer("snooze tea 5s")
+    _ = timer("resume tea")
+    expect waiter.wait_for_exit(1m) == 0 and waiter.stdout() == "tea ended at 09:01:15\n"
+  })
+}
+
+test "a waiter wakes at a chain's next step, or with --all at its last" {
+  on_machine(() => {
+    _ = timer("start study work=25s rest=5s --rounds 2")
+    expect timer("wait study") == "study (work, round 1 of 2) ended at 09:00:25\n"
+    expect timer("wait study") == "study (rest, round 1 of 2) ended at 09:00:30\n"
+    expect timer("wait study --all") == "study (rest, round 2 of 2) ended at 09:01:00\n"
+  })
+}
+
+test "setting the clock past an appointment wakes its waiter within a second" {
+  on_machine(() => {
+    _ = timer("at lunch 12:00")
+    waiter = start_command("wait lunch")
+    wait(5s)
+    move_clock(4h)
+    expect waiter.wait_for_exit(1.1s) == 0 and waiter.stdout() == "lunch ended at 12:00:00\n"
+  })
+}
+
+test "a cancel wakes a waiter with a failure" {
+  on_machine(() => {
+    _ = timer("start tea 10s")
+    waiter = start_command("wait tea")
+    wait(1s)
+    _ = timer("cancel tea")
+    expect waiter.wait_for_exit(100ms) == 1 and waiter.stderr() == "timer: it was canceled\n"
+  })
+}
+
+test "a wait that could never end is refused" {
+  on_machine(() => {
+    _ = timer("stopwatch run")
+    _ = timer("start drill 1m --forever")
+    expect run_command(each("wait run", "wait drill --all")) == refusal("it never ends")
+    expect run_command("wait tea") == refusal("there's no such timer")
+  })
+}
+
+test "a waiter wakes on time though the daemon is killed" {
+  on_machine(() => {
+    _ = timer("start tea 10s")
+    waiter = start_command("wait tea")
+    wait(5s)
+    kill_daemon()
+    expect waiter.wait_for_exit(5.1s) == 0 and waiter.stdout() == "tea ended at 09:00:10\n"
+  })
+}
+
+test "a waiter that's interrupted leaves the timer running" {
+  on_machine(() => {
+    _ = timer("start tea 10s")
+    waiter = start_command("wait tea")
+    wait(1s)
+    waiter.signal(:int)
+    wait(1s)
+    expect timer("list").contains("running  8s left")
+    wait(12s)
+    expect not daemon_is_running()
+  })
+}
