@@ -2,8 +2,9 @@ stet 55 sha384:26ddffcae810c9e652173bd82c143449b901fbec22662ef3d37be99e9c436ea6b
 
 // All that this program may access. If its code needs more, stet check says what to add.
 limits src/main.stet
-  may read /proc/sys/kernel/random/boot_id, /etc/localtime, /usr/share/zoneinfo
+  may read ., /proc/sys/kernel/random/boot_id, /etc/localtime, /usr/share/zoneinfo
   may connect to $HOME/.local/state/timer, $XDG_STATE_HOME/timer
   may listen on $HOME/.local/state/timer, $XDG_STATE_HOME/timer
   may edit $HOME/.local/state/timer, $XDG_STATE_HOME/timer
-  may run /proc/self/exe daemon
+  may run /proc/self/exe daemon, /bin/sh -c *
+  only src/hook may use exec.any_program

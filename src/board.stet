@@ -1,9 +1,14 @@
 // All of a user's timers. This is the daemon's whole state, and it uses no ports.
 import bytes { Bytes }
 import ./dial { Now }
-import ./timer { Change, Kind, Name, Refusal, Ring, Ticket, Timer }
+import ./timer { Change, Hook, Kind, Name, Refusal, Ring, Ticket, Timer }
 
-pub type Order = start(Name, Kind) | change(Name, Change) | cancel(Name) | list(Name?) | clear
+pub type Order =
+  | start(Name, Kind, Hook?)
+  | change(Name, Change)
+  | cancel(Name)
+  | list(Name?)
+  | clear
 
 // A finished timer stays on the board, so that it can be snoozed.
 pub type Board { timers: Map<Name, Timer> = Map(), timers_started: Size = 0 }
@@ -27,9 +32,9 @@ pub fn Board.apply(edit self, order: Order, now: Now) -> List<Timer> {
   }
 
   match order {
-    :start(name, kind) => {
+    :start(name, kind, hook) => {
       if @timers.get(name) is some(timer) and not timer.is_finished() { fail Refusal.name_in_use }
-      @timers[name] = Timer.start(name, @timers_started, kind, now)
+      @timers[name] = Timer.start(name, @timers_started, kind, hook, now)
       @timers_started += 1
       [@timers[name]]
     }

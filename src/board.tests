@@ -4,8 +4,8 @@ import ./plan { Plan }
 // Tea ends after 3 minutes and eggs after 7.
 fn breakfast() -> Board {
   var board = Board.new()
-  _ = board.apply(:start("eggs", :countdown(Plan.once(7m))), after(0s))
-  _ = board.apply(:start("tea", :countdown(Plan.once(3m))), after(0s))
+  _ = board.apply(:start("eggs", :countdown(Plan.once(7m)), none), after(0s))
+  _ = board.apply(:start("tea", :countdown(Plan.once(3m)), none), after(0s))
   board
 }
 
@@ -20,9 +20,9 @@ test "timers ring once, in the order that they were due" {
 
 test "a name is free again once its timer has ended" {
   var board = breakfast()
-  expect board.apply(:start("tea", :stopwatch), after(1m)) fails Refusal.name_in_use
+  expect board.apply(:start("tea", :stopwatch, none), after(1m)) fails Refusal.name_in_use
   _ = board.advance(after(3m))
-  expect board.apply(:start("tea", :stopwatch), after(3m)) succeeds
+  expect board.apply(:start("tea", :stopwatch, none), after(3m)) succeeds
 }
 
 test "a paused timer or a stopwatch is never due, but remains to be timed" {
@@ -31,7 +31,7 @@ test "a paused timer or a stopwatch is never due, but remains to be timed" {
   _ = board.apply(:change("tea", :pause), after(0s))
   if each(false, true) {
     _ = board.apply(:cancel("tea"), after(0s))
-    _ = board.apply(:start("run", :stopwatch), after(0s))
+    _ = board.apply(:start("run", :stopwatch, none), after(0s))
   }
 
   expect board.next_due_in(after(1h)) is none and board.has_anything_to_time()
@@ -48,7 +48,7 @@ test "orders that make no sense are refused" {
   var board = breakfast()
   now = after(5m)
   _ = board.advance(now)
-  _ = board.apply(:start("run", :stopwatch), now)
+  _ = board.apply(:start("run", :stopwatch, none), now)
 
   expect board.apply(
     each(:cancel("x"), :list("x"), :change("x", :pause)),
@@ -56,9 +56,9 @@ test "orders that make no sense are refused" {
   ) fails Refusal.no_such_timer
   expect board.apply(:change("tea", each(:pause, :resume)), now) fails Refusal.has_ended
   expect board.apply(:change("run", :snooze(1m)), now) fails Refusal.never_ends
-  expect board.apply(:start("x", :appointment(now.wall)), now) fails Refusal.in_the_past
+  expect board.apply(:start("x", :appointment(now.wall), none), now) fails Refusal.in_the_past
   expect board.apply(
-    :start("x", :appointment(now.wall + 24h * 400_000)),
+    :start("x", :appointment(now.wall + 24h * 400_000), none),
     now,
   ) fails Refusal.too_far_off
 }
@@ -69,7 +69,7 @@ test "a ticket is for one timer, and not for the next of its name" {
   expect board.ring_for(ticket) is none
 
   _ = board.apply(:cancel("tea"), after(1m))
-  _ = board.apply(:start("tea", :countdown(Plan.once(1s))), after(1m))
+  _ = board.apply(:start("tea", :countdown(Plan.once(1s)), none), after(1m))
   _ = board.advance(after(2m))
   expect board.ring_for(ticket) fails Refusal.canceled
 }

@@ -10,6 +10,7 @@ import ./board { Board, Order }
 import ./clocks { Boot }
 import ./dial { Now }
 import ./home { Home }
+import ./hook { Hooks }
 import ./protocol { Message, Request }
 import ./store { Saved }
 import ./timer { Ticket }
@@ -34,6 +35,7 @@ type Daemon {
   // What has arrived of each request that isn't complete yet.
   unread: Map<CallerId, List<u8>> = Map(),
   waiters: Map<CallerId, Ticket> = Map(),
+  hooks: Hooks = Hooks.new(),
   callers_seen: Int = 0,
 }
 
@@ -74,6 +76,7 @@ fn Daemon.serve(edit self, listener: net.Conn) {
 
   var last_needed = Clock.monotonic()
   loop {
+    @hooks.reap()
     now = @catch_up()
     if @is_needed() {
       last_needed = Clock.monotonic()
@@ -94,8 +97,12 @@ fn Daemon.is_needed(self) -> Bool {
 // Ends the timers whose time is up, and returns the time that it went by.
 fn Daemon.catch_up(edit self) -> Now {
   now = @boot.now()
-  if not @board.advance(now).is_empty() {
+  rings = @board.advance(now)
+
+  // Endings are announced before they're saved, so a crash in between repeats one, and loses none.
+  if not rings.is_empty() {
     @saved_at = none
+    for ring in rings { @hooks.start(ring) }
     @wake_waiters(now)
   }
 

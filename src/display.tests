@@ -16,7 +16,7 @@ fn in_japan(time: Duration) -> Display {
   Display { now: after(time), zone: zone.parse_posix("JST-9") else panic("it's a valid rule") }
 }
 
-fn started(name: Name, kind: Kind) -> Timer { Timer.start(name, 0, kind, after(0s)) }
+fn started(name: Name, kind: Kind) -> Timer { Timer.start(name, 0, kind, none, after(0s)) }
 
 fn chain(label: Str, rounds: Rounds) -> Kind {
   steps = [Step { label: "work", length: 1m }, Step { label, length: 5m }]

@@ -1,10 +1,13 @@
 // Helpers for scenes, which run the real commands and the real daemon on a simulated machine.
+import exec { Script }
 import io
 import unix
 import server/scenarios {
   CommandResult, main_host, process_with_pid, read_file, run_command, wait, write_file,
 }
 import ./main
+
+with scenarios
 
 pub const state_file = "/home/ann/.local/state/timer/state"
 const pid_file = "/daemon.pid"
@@ -17,7 +20,10 @@ pub fn on_machine(scene: fn()) {
     settings: ["HOME=/home/ann", "TZ=UTC"],
     files: [(boot_id_file, "0")],
     other_programs: _ => run_daemon(),
-    scene,
+    () => {
+      Exec.register("/bin/sh", Script {})
+      scene()
+    },
   )
 }
 
@@ -70,4 +76,18 @@ pub fn reboot(time_off: Duration) {
 pub fn kill_daemon() {
   pid = read_file(pid_file)?.to_int() else panic("a daemon has started")
   process_with_pid(pid).signal(:kill)
+}
+
+pub data ShellRun { line: Text, variables: Map<Text, Text> }
+
+// The hooks that have been started so far.
+pub fn shell_runs() -> List<ShellRun> {
+  var runs = List<ShellRun>()
+  for index, words in Exec.calls {
+    ["/bin/sh", .., line] = words else continue
+    variables = Map.of(Exec.start_settings[index].env, each => ("{each.name}", each.value))
+    runs.push(ShellRun { line, variables })
+  }
+
+  runs
 }

@@ -10,14 +10,15 @@ import ./client
 import ./daemon
 import ./display { Display }
 import ./home { Home }
+import ./hook
 import ./plan { Length, Plan, RoundCount, Rounds }
 import ./protocol { Request }
-import ./timer { Name }
+import ./timer { Kind, Name }
 
 // Named timers that all your terminals share.
 type Command is cli.Cli =
-  | start(name: Name, steps: Steps, Repeat)  // start a countdown (3m) or a chain (work=25m rest=5m)
-  | at(name: Name, time: Text)  // make an appointment, for 14:30 or "2030-06-04 14:30"
+  | start(name: Name, steps: Steps, Start)  // start a countdown (3m) or a chain (work=25m rest=5m)
+  | at(name: Name, time: Text, At)  // make an appointment, for 14:30 or "2030-06-04 14:30"
   | stopwatch(name: Name)  // start a stopwatch
   | pause(name: Name)  // stop the time, and hold back the rest of a chain
   | resume(name: Name)  // go on from where it was paused
@@ -30,12 +31,19 @@ type Command is cli.Cli =
 
 type Steps = List<Text> where it.size > 0
 
-data Repeat {
+data Start {
   rounds: RoundCount?,  // go through the steps this many times
   endless: Bool,        // go through the steps until it's canceled
+  run: Text?,           // a shell line to run when each step ends
 } where rounds is none or not endless, "--rounds and --forever don't go together"
 
-Repeat is cli.Cli { endless as "--forever" }
+Start is cli.Cli { endless as "--forever", run as "--run LINE" }
+
+data At {
+  run: Text?,  // a shell line to run at that time
+}
+
+At is cli.Cli { run as "--run LINE" }
 
 data Wait {
   all: Bool,  // wait for the last step of the last round
@@ -57,9 +65,9 @@ fn main() -> u8 {
 
 fn run(command: Command) -> u8 {
   match command {
-    :start(name, steps, repeat) => send_order(:start(name, :countdown(read_plan(steps, repeat))))
-    :at(name, time) => send_order(:start(name, :appointment(read_moment(time))))
-    :stopwatch(name) => send_order(:start(name, :stopwatch))
+    :start(name, steps, options) => start(name, :countdown(read_plan(steps, options)), options.run)
+    :at(name, time, options) => start(name, :appointment(read_moment(time)), options.run)
+    :stopwatch(name) => start(name, :stopwatch, none)
     :pause(name) => send_order(:change(name, :pause))
     :resume(name) => send_order(:change(name, :resume))
     :snooze(name, length) => send_order(:change(name, :snooze(length else usual_snooze)))
@@ -74,20 +82,24 @@ fn run(command: Command) -> u8 {
   }
 }
 
-fn read_plan(words: [Text], repeat: Repeat) -> Plan {
+fn read_plan(words: [Text], options: Start) -> Plan {
   steps = words.map(
     word => arguments.parse_step(word) else fail cli.invalid(
       "timer",
       "{word} isn't a step such as 3m or work=25m, of at most 1,000 years",
     )
   )
-  rounds: Rounds = if repeat.endless { :endless } else { :times(repeat.rounds else 1) }
+  rounds: Rounds = if options.endless { :endless } else { :times(options.rounds else 1) }
   Plan.of(steps, rounds) else fail cli.invalid("timer", "the steps add up to over 1,000 years")
 }
 
 fn read_moment(text: Str) -> Moment {
   arguments.parse_moment(text, zone.local(system.time_zone()), Clock.now())
     else fail cli.invalid("timer", "{text} isn't a time such as 14:30 or 2030-06-04T14:30")
+}
+
+fn start(name: Name, kind: Kind, hook_line: Text?) -> u8 {
+  send_order(:start(name, kind, hook_line.map(line => hook.from_here(line))))
 }
 
 fn send_order(order: Order) -> u8 { send(:order(order)) }

@@ -13,6 +13,9 @@ pub fn is_name(text: Str) -> Bool {
 // What to start.
 pub type Kind = countdown(Plan) | appointment(Moment) | stopwatch
 
+// A shell line to run at each ending, with the folder and the variables to run it in.
+pub data Hook { line: Text, folder: Text, variables: List<(Text, Text)> }
+
 pub type Change = pause | resume | snooze(Length)
 
 pub table Refusal | reason: Str {
@@ -30,6 +33,7 @@ pub type State = countdown(Countdown) | stopwatch(Dial)
 pub type Timer {
   pub readonly name: Name,
   pub readonly state: State,
+  pub readonly hook: Hook?,
   // Tells it from earlier and later timers of the same name.
   pub readonly serial: Size,
   // How many steps have ended in all, and the latest of them.
@@ -39,7 +43,7 @@ pub type Timer {
 
 pub Timer is Bytes
 
-pub fn Timer.start(name: Name, serial: Size, kind: Kind, now: Now) -> Timer {
+pub fn Timer.start(name: Name, serial: Size, kind: Kind, hook: Hook?, now: Now) -> Timer {
   state: State = match kind {
     :countdown(plan) => :countdown(Countdown.start(plan, now))
     :appointment(due) if due <= now.wall => fail Refusal.in_the_past
@@ -47,7 +51,7 @@ pub fn Timer.start(name: Name, serial: Size, kind: Kind, now: Now) -> Timer {
     :stopwatch => :stopwatch(Dial.start(:steady, 0s, now))
   }
 
-  Timer { name, state, serial }
+  Timer { name, state, hook, serial }
 }
 
 pub fn Timer.is_finished(self) -> Bool { @state is :countdown(countdown) and countdown.is_finished }
