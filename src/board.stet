@@ -9,9 +9,19 @@ pub type Order =
   | cancel(Name)
   | list(Name?)
   | clear
+  | acknowledge(missed: List<Ring>)
 
 // A finished timer stays on the board, so that it can be snoozed.
-pub type Board { timers: Map<Name, Timer> = Map(), timers_started: Size = 0 }
+pub type Board {
+  timers: Map<Name, Timer> = Map(),
+  timers_started: Size = 0,
+  // The rings that were due while the daemon was down. Each stays until a command has shown it.
+  pub readonly missed: List<Ring> = [],
+  // The rings whose hooks haven't been started yet.
+  pub readonly owed: List<Owed> = [],
+}
+
+pub data Owed { ring: Ring, is_missed: Bool }
 
 pub Board is Bytes
 
@@ -19,7 +29,10 @@ pub fn Board.new() -> Board { Board {} }
 
 // Returns the timers that the order concerned, as it left them.
 pub fn Board.apply(edit self, order: Order, now: Now) -> List<Timer> {
-  claim if fails { @timers == old @timers }
+  claim if fails { self == old self }
+  claim every ring in old @missed {
+    @missed.has(ring) or (order is :acknowledge(shown) and shown.has(ring))
+  }
 
   // Only a cancel removes a timer that hasn't finished, and no order touches one that it doesn't
   // name.
@@ -51,6 +64,10 @@ pub fn Board.apply(edit self, order: Order, now: Now) -> List<Timer> {
       @timers.retain((_, timer) => not timer.is_finished())
       finished
     }
+    :acknowledge(shown) => {
+      @missed.retain(ring => not shown.has(ring))
+      []
+    }
   }
 }
 
@@ -59,7 +76,14 @@ spec fn Order.names(self, name: Name) -> Bool {
 }
 
 // Ends every step whose time is up, and returns the rings in the order that they were due.
-pub fn Board.advance(edit self, now: Now) -> List<Ring> {
+pub fn Board.advance(edit self, now: Now, is_after_downtime: Bool = false) -> List<Ring> {
+  claim @missed == if is_after_downtime { old @missed + result } else { old @missed }
+  claim every ring in result {
+    if ring.timer.hook is not none {
+      any owed in @owed { owed.ring == ring }
+    }
+  }
+
   claim every name, timer in old @timers {
     if timer.is_due(now) {
       any ring in result { ring.timer.name == timer.name }
@@ -80,7 +104,22 @@ pub fn Board.advance(edit self, now: Now) -> List<Ring> {
   }
 
   rings.sort_by(ring => ring.ending.at)
+  if is_after_downtime { @missed.extend(rings) }
+  @owed.append(rings
+    .filter(ring => ring.timer.hook is not none)
+    .map(ring => Owed { ring, is_missed: is_after_downtime }))
   rings
+}
+
+// Passes each owed hook to `settle`, and keeps those for which it returns false. Returns whether
+// any was settled.
+pub fn Board.settle_owed(edit self, settle: fn(Owed) -> Bool) -> Bool {
+  before = @owed.size
+  for owed in replace(edit @owed, []) {
+    if not settle(owed) { @owed.push(owed) }
+  }
+
+  @owed.size < before
 }
 
 pub fn Board.ticket(self, name: Name, is_for_whole_chain: Bool) -> Ticket {

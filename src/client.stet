@@ -7,8 +7,10 @@ import io
 import net
 import system
 import tasks
+import ./dial { Now }
 import ./home { Home }
 import ./protocol { Message, Request }
+import ./timer { Ring }
 
 // How long to wait for a daemon that's slow or has been stopped.
 const patience = 30s
@@ -17,9 +19,13 @@ const retry_delay = 20ms
 
 type Link { connection: net.Conn, received: List<u8> = [] }
 
-// Sends a request once, and returns the last answer to it.
-pub fn call(home: Home, request: Request) -> Message {
-  var link = connect(home)
+// A link to a daemon, and what that said in its greeting.
+type Greeted { link: Link, missed: List<Ring>, now: Now }
+
+// Sends a request once, and returns the last answer to it. Before that, `report` is given each ring
+// that was missed. It returns whether anyone has seen it, or else the next command gets it too.
+pub fn call(home: Home, request: Request, report: fn(Ring, Now) -> Bool) -> Message {
+  var link = connect_and_report(home, report)
   answer = tasks.limit_waits(patience, () => link.ask(request))
     else fail error.other("the daemon didn't answer, so this may or may not have been done")
   :waiting(ticket) = answer else return answer
@@ -28,18 +34,34 @@ pub fn call(home: Home, request: Request) -> Message {
   var outcome = link.next()
   loop {
     if outcome is some(message) { return message }
-    link = connect(home)
+    link = connect_and_report(home, report)
     outcome = link.ask(:keep_waiting(ticket))
   }
 }
 
+fn connect_and_report(home: Home, report: fn(Ring, Now) -> Bool) -> Link {
+  Greeted { link, missed, now } = connect(home)
+  var seen = List<Ring>()
+  for ring in missed {
+    if report(ring, now) { seen.push(ring) }
+  }
+
+  // If this is lost, the rings are only reported once more.
+  if not seen.is_empty() {
+    var second = connect(home)
+    _ = tasks.limit_waits(patience, () => second.link.ask(:order(:acknowledge(seen))))
+  }
+
+  link
+}
+
 // Racing commands may each start a daemon. All but one of those find the lock taken and exit, and
 // every command connects to the one that's left.
-fn connect(home: Home) -> Link {
+fn connect(home: Home) -> Greeted {
   began = Clock.monotonic()
   var starting: exec.ChildId? = none
   while clock.since(began) < patience {
-    if greeted(home) is some(link) { return link }
+    if try_to_connect(home) is some(greeted) { return greeted }
 
     daemon = starting else start_daemon(home)
     starting = match tasks.limit_waits(retry_delay, () => exec.wait_for_end(daemon)) {
@@ -57,7 +79,7 @@ fn connect(home: Home) -> Link {
 }
 
 // Returns none if the socket is absent or stale, or its daemon exits before it greets this command.
-fn greeted(home: Home) -> Link? {
+fn try_to_connect(home: Home) -> Greeted? {
   tasks.limit_waits(patience, () => {
     connection = match Net.connect(net.socket_at(home.socket()), 0) {
       :ok(made) => made
@@ -70,7 +92,8 @@ fn greeted(home: Home) -> Link? {
     }
 
     var link = Link { connection }
-    if link.next() is some(:greeting) { link } else { none }
+    some(:greeting(missed, now)) = link.next() else return none
+    Greeted { link, missed, now }
   })
 }
 

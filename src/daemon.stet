@@ -19,6 +19,10 @@ import ./timer { Ticket }
 // this.
 const longest_sleep = 1s
 
+// If the daemon goes this long without looking at the time, it was stopped or the machine was
+// asleep, and that counts as downtime.
+const longest_gap = 5s
+
 // How long the daemon stays with nothing to do, so that the command that started it can connect.
 const linger = 2s
 
@@ -31,6 +35,8 @@ type Daemon {
   // When the board was saved, or none if the file may differ from it.
   saved_at: Now?,
   is_disk_failing: Bool = false,
+  // When it last looked at the steady clock.
+  last_look: Moment? = none,
   connections: Conns<CallerId>,
   // What has arrived of each request that isn't complete yet.
   unread: Map<CallerId, List<u8>> = Map(),
@@ -91,21 +97,26 @@ fn Daemon.serve(edit self, listener: net.Conn) {
 }
 
 fn Daemon.is_needed(self) -> Bool {
-  @board.has_anything_to_time() or not @connections.is_empty() or @saved_at is none
+  @board.has_anything_to_time()
+    or not @connections.is_empty()
+    or @saved_at is none
+    or not @board.owed.is_empty()
 }
 
 // Ends the timers whose time is up, and returns the time that it went by.
 fn Daemon.catch_up(edit self) -> Now {
   now = @boot.now()
-  rings = @board.advance(now)
+  was_down = not (@last_look is some(last) and now.steady - last < longest_gap)
+  @last_look = now.steady
+  rings = @board.advance(now, is_after_downtime: was_down)
 
   // Endings are announced before they're saved, so a crash in between repeats one, and loses none.
   if not rings.is_empty() {
     @saved_at = none
-    for ring in rings { @hooks.start(ring) }
     @wake_waiters(now)
   }
 
+  if @board.settle_owed(owed => @hooks.start(owed.ring, owed.is_missed)) { @saved_at = none }
   @save_if_stale(now)
   now
 }
@@ -160,7 +171,8 @@ fn Daemon.greet(edit self, take connection: net.Conn) {
   if not @connections.add(caller, connection) { panic("each caller has a new id") }
 
   @unread[caller] = []
-  @send(caller, :greeting)
+  now = @catch_up()
+  @send(caller, :greeting(@board.missed, now))
 }
 
 // A connection carries one request, and anything after that is ignored.

@@ -30,6 +30,12 @@ pub fn Display.ring(self, ring: Ring) -> Text {
   "{text} ended at {@clock_time(ring.ending.at)}"
 }
 
+pub fn Display.missed(self, ring: Ring) -> Text {
+  earlier = ring.ending.count - 1
+  others = if earlier > 0 { ", as did {earlier.with_noun("step", "steps")} before it" } else { "" }
+  "{@ring(ring)}, while the daemon was down{others}"
+}
+
 fn Display.row(self, timer: Timer) -> List<Text> {
   if timer.is_finished() and timer.last_ending is some(ending) {
     return [timer.name, "ended", "at {@clock_time(ending.at)}"]

@@ -1,8 +1,8 @@
 // What's left after the daemon is killed, the power is cut or the disk fails.
 import server/scenarios {
-  main_host, move_clock, read_file, run_command, set_disk_fault, wait, write_file,
+  CommandResult, main_host, move_clock, read_file, run_command, set_disk_fault, wait, write_file,
 }
-import ./machine { daemon_is_running, on_machine, reboot, state_file, timer }
+import ./machine { daemon_is_running, on_machine, reboot, shell_runs, state_file, timer }
 
 with scenarios
 
@@ -79,5 +79,72 @@ test "a damaged file is reported, and isn't overwritten" {
     result = run_command("start tea 1m")
     expect result.exit_code == 3 and result.stderr.contains("is damaged")
     expect read_file(state_file) == "nonsense"
+  })
+}
+
+test "a timer that ended during downtime is reported once, and its command runs once" {
+  on_machine(() => {
+    _ = timer("start tea 3m --run bell")
+    if each(false, true) {
+      reboot(1h)
+    } else {
+      main_host().kill()
+      wait(1h)
+    }
+
+    expect run_command("list") == CommandResult {
+      stdout: "tea  ended  at 09:03:00\n",
+      stderr: "timer: tea ended at 09:03:00, while the daemon was down\n",
+    }
+
+    reboot(1s)
+    _ = timer("list")
+    expect shell_runs().map(run => run.variables["TIMER_MISSED"]) == ["1"]
+  })
+}
+
+test "a chain keeps its place through downtime, and runs one command for all that it missed" {
+  on_machine(() => {
+    _ = timer("start study work=25m rest=5m --forever --run bell")
+    reboot(2h + 26m)
+    expect run_command("list") == CommandResult {
+      stdout: "study  running  4m left  rest, round 5, ends at 11:30:00\n",
+      stderr: "timer: study (work, round 5) ended at 11:25:00, while the daemon was down, as did 8 steps before it\n",
+    }
+
+    _ = timer("wait study")
+    expect shell_runs().map(run => "{run.variables["TIMER_COUNT"]} {run.variables["TIMER_MISSED"]}")
+      == ["9 1", "1 0"]
+  })
+}
+
+test "time that the machine is asleep counts, and is downtime" {
+  on_machine(() => {
+    _ = timer("start tea 3m")
+    main_host().pause(5m)
+    wait(6m)
+    expect run_command("list").stderr == "timer: tea ended at 09:03:00, while the daemon was down\n"
+  })
+}
+
+test "a report isn't used up by a command that a timer runs, or lost with its timer" {
+  on_machine(() => {
+    _ = timer("start tea 3m")
+    reboot(1h)
+    expect run_command("TIMER_NAME=tea cancel tea").stderr.contains("tea ended")
+    reboot(1s)
+    expect run_command("list").stderr.contains("tea ended")
+    expect timer("list") == ""
+  })
+}
+
+test "whatever fails, a missed timer is reported and its command runs" {
+  on_machine(() => {
+    _ = timer("start tea 3s --run bell")
+    reboot(10s)
+    first = simulate(() => run_command("list"))
+    reboot(1s)
+    expect (first.stderr + run_command("list").stderr).contains("tea ended")
+    expect not shell_runs().is_empty()
   })
 }

@@ -25,20 +25,24 @@ pub fn from_here(line: Str) -> Hook {
   }
 }
 
+// Whether this process was started by a hook, whose output may be going to nobody.
+pub fn is_inside_one() -> Bool { Env.get("TIMER_NAME") is not none }
+
 // The hooks that haven't been seen to exit. They hold nothing up, and outlive the daemon.
-pub type Hooks { running: List<(Name, exec.ChildId)> = [] }
+pub type Hooks { running: List<(Name, exec.ChildId)> = [], is_retrying: Bool = false }
 
 pub fn Hooks.new() -> Hooks { Hooks {} }
 
-pub fn Hooks.start(edit self, ring: Ring) {
+// Returns false if it has to be tried again, as when the system has no room for another process.
+pub fn Hooks.start(edit self, ring: Ring, is_missed: Bool) -> Bool {
   name = ring.timer.name
-  hook = ring.timer.hook else return
+  hook = ring.timer.hook else panic("only a timer with a hook is owed one")
   options = exec.Start {
     output: :inherit,
     error: :inherit,
     group: :new_session,
     settings: [exec.unset("*")],
-    env: (hook.variables + describe(ring)).map(((key, value)) => exec.Variable {
+    env: (hook.variables + describe(ring, is_missed)).map(((key, value)) => exec.Variable {
       name: system.any_setting(key),
       value,
     }),
@@ -48,11 +52,22 @@ pub fn Hooks.start(edit self, ring: Ring) {
   match exec.start_detached(command, options) {
     :started(child) => @running.push((name, child))
     :not_runnable => Log.line("timer: the command for {name} can't be run")
-    :failed(cause) => Log.line("timer: the command for {name} can't be started: {cause}")
+    :failed(cause) => {
+      is_lasting = cause is :missing | :denied | :too_large | :invalid
+      if is_lasting or not @is_retrying {
+        Log.line("timer: the command for {name} can't be started: {cause}")
+      }
+
+      @is_retrying = not is_lasting
+      return is_lasting
+    }
   }
+
+  @is_retrying = false
+  true
 }
 
-fn describe(ring: Ring) -> List<(Text, Text)> {
+fn describe(ring: Ring, is_missed: Bool) -> List<(Text, Text)> {
   position = ring.ending.position
   :countdown(countdown) = ring.timer.state else panic("a stopwatch never rings")
   [
@@ -61,6 +76,7 @@ fn describe(ring: Ring) -> List<(Text, Text)> {
     ("TIMER_ROUND", "{position.round + 1}"),
     ("TIMER_COUNT", "{ring.ending.count}"),
     ("TIMER_ENDED_AT", time.format(ring.ending.at)),
+    ("TIMER_MISSED", if is_missed { "1" } else { "0" }),
   ]
 }
 

@@ -106,7 +106,12 @@ fn send_order(order: Order) -> u8 { send(:order(order)) }
 
 fn send(request: Request) -> u8 {
   local_zone = zone.local(system.time_zone())
-  output = match client.call(Home.open(), request) {
+  answer = client.call(Home.open(), request, (ring, now) => {
+    Log.line("timer: {system.unquoted_line(Display { now, zone: local_zone }.missed(ring))}")
+    not hook.is_inside_one()
+  })
+
+  output = match answer {
     :done([canceled], now) if request is :order(:cancel(_)) =>
       Display { now, zone: local_zone }.canceled(canceled)
     :done(timers, now) => Display { now, zone: local_zone }.table(timers)
@@ -114,7 +119,7 @@ fn send(request: Request) -> u8 {
     :refused(refusal) =>
       return io.report(refused_code, "timer: {system.unquoted_line(refusal.reason)}")
     :failed(reason) => fail error.other(system.unquoted_line(reason))
-    :greeting | :waiting(_) => fail error.other("the daemon answered out of turn")
+    :greeting(_, _) | :waiting(_) => fail error.other("the daemon answered out of turn")
   }
 
   io.write_stdout(output)

@@ -17,7 +17,7 @@ pub type Request is Bytes =
   | keep_waiting(Ticket)
 
 pub type Message is Bytes =
-  | greeting
+  | greeting(missed: List<Ring>, Now)
   | done(List<Timer>, Now)
   | waiting(Ticket)
   | rang(Ring, Now)

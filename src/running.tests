@@ -45,3 +45,12 @@ test "a command that hangs holds up neither its chain nor the daemon's exit" {
     expect shell_runs().size == 3 and not daemon_is_running()
   })
 }
+
+test "a command that the system can't start yet is tried again" {
+  on_machine(() => {
+    _ = timer("start tea 1s --run bell")
+    for _ in 0..5 { Exec.spawn.answer_next(:failed(:busy)) }
+    wait(20s)
+    expect shell_runs().size == 1 and not daemon_is_running()
+  })
+}
