@@ -7,4 +7,5 @@ limits src/main.stet
   may listen on $HOME/.local/state/timer, $XDG_STATE_HOME/timer
   may edit $HOME/.local/state/timer, $XDG_STATE_HOME/timer
   may run /proc/self/exe daemon, /bin/sh -c *
+  only src/post may use net.listen_at
   only src/hook may use exec.any_program

@@ -2,7 +2,6 @@
 import bytes
 import clock
 import conns { Conns }
-import io
 import net
 import system
 import tasks
@@ -11,6 +10,7 @@ import ./clocks { Boot }
 import ./dial { Now }
 import ./home { Home }
 import ./hook { Hooks }
+import ./post { Post }
 import ./protocol { Message, Request }
 import ./store { Saved }
 import ./timer { Ticket }
@@ -47,16 +47,12 @@ type Daemon {
 
 // Serves until nothing remains to be timed. Returns at once if another daemon is running.
 pub fn run(home: Home) {
-  // Only the holder of the lock may replace a socket, so two daemons never both listen.
-  claim before net.listen_at(_) { io.lock returned _ }
+  claim before store.load(_) { Post.take_up returned some(_) }
 
-  // The system releases the lock however this process ends, so it's never left stale.
-  _lock = io.lock("{home.folder}/", 0s) catch io.Error { reason: :busy, .. } { return }
-  listener = net.listen_at(home.socket())
-
+  var post = Post.take_up(home) else return
   var daemon = Daemon.load(home)
-  daemon.serve(listener)
-  io.remove(home.socket(), durable: false)
+  daemon.serve(edit post)
+  post.leave()
 }
 
 fn Daemon.load(home: Home) -> Daemon {
@@ -77,7 +73,7 @@ fn Daemon.load(home: Home) -> Daemon {
   Daemon { home, boot: boot.carried_to(at, sample), board, saved_at, connections }
 }
 
-fn Daemon.serve(edit self, listener: net.Conn) {
+fn Daemon.serve(edit self, edit post: Post) {
   claim if succeeds { not @board.has_anything_to_time() }
 
   var last_needed = Clock.monotonic()
@@ -91,7 +87,8 @@ fn Daemon.serve(edit self, listener: net.Conn) {
     }
 
     sleep = min(@board.next_due_in(now) else longest_sleep, longest_sleep)
-    tasks.limit_waits(sleep, () => @connections.wait_and_accept([listener.id()]))
+    tasks.limit_waits(sleep, () => @connections.wait_and_accept([post.listener_id()]))
+    post.maintain()
     while @connections.next() is some(event) { @handle(event) }
   }
 }

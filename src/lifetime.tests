@@ -1,7 +1,7 @@
 // How the daemon starts and exits.
 import tasks
-import server/scenarios { main_host, run_command, wait }
-import ./machine { daemon_is_running, on_machine, timer }
+import server/scenarios { main_host, remove_file, run_command, start_command, wait }
+import ./machine { daemon_is_running, latest_daemon, on_machine, timer }
 
 with scenarios
 
@@ -47,5 +47,39 @@ test "a relative state folder is refused" {
   on_machine(() => {
     result = run_command("XDG_STATE_HOME=state list")
     expect result.exit_code == 3 and result.stderr.contains("isn't an absolute path")
+  })
+}
+
+test "a socket that's removed comes back, with the same daemon" {
+  on_machine(() => {
+    _ = timer("start tea 10s")
+    waiter = start_command("wait tea")
+    wait(1s)
+    remove_file("/home/ann/.local/state/timer/socket")
+    expect timer("snooze tea 5s").contains("ends at 09:00:15")
+    expect waiter.wait_for_exit(1m) == 0 and waiter.stdout() == "tea ended at 09:00:15\n"
+  })
+}
+
+test "terminals that change one timer at the same time lose no change" {
+  on_machine(() => {
+    _ = timer("start tea 1m")
+    _ = timer("pause tea")
+    if each(false, true) { main_host().kill() }
+
+    simulate(only: [], () => { _ = tasks.map_index(3, _ => timer("snooze tea 1m")) })
+    expect timer("list") == "tea  paused  4m left\n"
+  })
+}
+
+test "a daemon that's stopped is reported, and isn't replaced" {
+  on_machine(() => {
+    _ = timer("stopwatch run")
+    daemon = latest_daemon()
+    daemon.signal(:stop)
+    result = run_command("cancel run")
+    expect result.exit_code == 3 and result.stderr.contains("isn't answering")
+    daemon.signal(:cont)
+    expect timer("list").starts_with("run  running")
   })
 }

@@ -3,7 +3,7 @@ import exec { Script }
 import io
 import unix
 import server/scenarios {
-  CommandResult, main_host, process_with_pid, read_file, run_command, wait, write_file,
+  CommandResult, HostProcess, main_host, process_with_pid, read_file, run_command, wait, write_file,
 }
 import ./main
 
@@ -72,10 +72,9 @@ pub fn reboot(time_off: Duration) {
   main_host().start()
 }
 
-// Kills the latest daemon to start, and no other process.
-pub fn kill_daemon() {
+pub fn latest_daemon() -> HostProcess {
   pid = read_file(pid_file)?.to_int() else panic("a daemon has started")
-  process_with_pid(pid).signal(:kill)
+  process_with_pid(pid)
 }
 
 pub data ShellRun { line: Text, variables: Map<Text, Text> }

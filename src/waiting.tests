@@ -1,6 +1,6 @@
 // Commands that wait for a timer to end.
 import server/scenarios { CommandResult, main_host, move_clock, run_command, start_command, wait }
-import ./machine { daemon_is_running, kill_daemon, on_machine, refusal, timer }
+import ./machine { daemon_is_running, latest_daemon, on_machine, refusal, timer }
 
 with scenarios
 
@@ -74,7 +74,7 @@ test "a waiter wakes on time though the daemon is killed" {
     _ = timer("start tea 10s")
     waiter = start_command("wait tea")
     wait(5s)
-    kill_daemon()
+    latest_daemon().signal(each(:kill, :term))
     expect waiter.wait_for_exit(5.1s) == 0 and waiter.stdout() == "tea ended at 09:00:10\n"
   })
 }

@@ -1,0 +1,126 @@
+#!/usr/bin/env python3
+"""Tests the built program, $PROGRAM, with real races, signals and sockets, in an empty folder."""
+import os
+import shutil
+import signal
+import socket
+import struct
+import subprocess
+import time
+
+PROGRAM = os.environ["PROGRAM"]
+os.environ["XDG_STATE_HOME"] = os.path.abspath("state")
+FOLDER = os.path.abspath("state/timer")
+
+
+def begin(*words):
+    return subprocess.Popen(
+        [PROGRAM, *words], stdout=subprocess.PIPE, stderr=subprocess.PIPE, text=True
+    )
+
+
+def finish(process):
+    output, errors = process.communicate(timeout=60)
+    assert process.returncode == 0, (process.args, process.returncode, errors)
+    return output, errors
+
+
+def timer(*words):
+    return finish(begin(*words))[0]
+
+
+def connect():
+    connection = socket.socket(socket.AF_UNIX)
+    connection.settimeout(30)
+    connection.connect("state/timer/socket")
+    return connection
+
+
+def daemon_pid():
+    with connect() as connection:
+        credentials = connection.getsockopt(socket.SOL_SOCKET, socket.SO_PEERCRED, 12)
+    return struct.unpack("3i", credentials)[0]
+
+
+def wait_for_exit(pid):
+    deadline = time.monotonic() + 30
+    while time.monotonic() < deadline:
+        try:
+            with open(f"/proc/{pid}/stat") as stat:
+                if stat.read().rpartition(") ")[2].startswith("Z"):
+                    return
+        except (FileNotFoundError, ProcessLookupError):
+            return
+        time.sleep(0.02)
+    raise AssertionError("the daemon didn't exit")
+
+
+def kill_daemon():
+    pid = daemon_pid()
+    os.kill(pid, signal.SIGKILL)
+    wait_for_exit(pid)
+
+
+def racing_commands_share_one_daemon():
+    # The first race finds no socket, and the others find a stale one.
+    for race in range(1, 4):
+        for process in [begin("stopwatch", f"{race}-{n}") for n in range(40)]:
+            finish(process)
+        assert len(timer("list").splitlines()) == 40 * race
+        kill_daemon()
+
+
+def waiters_outlast_the_daemon():
+    began = time.monotonic()
+    timer("start", "tea", "2s")
+    waiters = [begin("wait", "tea") for _ in range(20)]
+    time.sleep(1)
+    kill_daemon()
+    for waiter in waiters:
+        assert finish(waiter)[0].startswith("tea ended at")
+        assert time.monotonic() - began >= 2
+
+
+def downtime_is_reported():
+    timer("start", "eggs", "1h")
+    timer("start", "toast", "2s")
+    kill_daemon()
+    time.sleep(2)
+    assert "while the daemon was down" in finish(begin("list"))[1]
+    assert finish(begin("list"))[1] == ""
+
+
+def bad_callers_hold_nobody_up():
+    pid = daemon_pid()
+    with connect() as silent, connect() as garbled:
+        silent.sendall(b"\0\0\1")
+        garbled.sendall(b"\0\0\0\3abc")
+        assert b"didn't understand" in garbled.makefile("rb").read()
+        assert "running" in timer("list", "eggs")
+    assert daemon_pid() == pid
+
+
+def a_removed_socket_comes_back():
+    pid = daemon_pid()
+    os.remove(f"{FOLDER}/socket")
+    assert "running" in timer("list", "eggs") and daemon_pid() == pid
+
+
+def a_daemon_whose_folder_is_removed_gives_way():
+    pid = daemon_pid()
+    os.rename(FOLDER, "removed")
+    timer("stopwatch", "fresh")
+    wait_for_exit(pid)
+    assert timer("list").split()[:2] == ["fresh", "running"]
+
+
+try:
+    racing_commands_share_one_daemon()
+    waiters_outlast_the_daemon()
+    downtime_is_reported()
+    bad_callers_hold_nobody_up()
+    a_removed_socket_comes_back()
+    a_daemon_whose_folder_is_removed_gives_way()
+finally:
+    # Any daemon that's left exits once its folder has gone.
+    shutil.rmtree("state", ignore_errors=True)
