@@ -79,14 +79,15 @@ fn Daemon.serve(edit self, edit post: Post) {
   var last_needed = Clock.monotonic()
   loop {
     @hooks.reap()
-    now = @catch_up()
+    _ = @catch_up()
     if @is_needed() {
       last_needed = Clock.monotonic()
     } else if clock.since(last_needed) >= linger {
       return
     }
 
-    sleep = min(@board.next_due_in(now) else longest_sleep, longest_sleep)
+    // The clock is read again, since a save may have taken a while.
+    sleep = min(@board.next_due_in(@boot.now()) else longest_sleep, longest_sleep)
     tasks.limit_waits(sleep, () => @connections.wait_and_accept([post.listener_id()]))
     post.maintain()
     while @connections.next() is some(event) { @handle(event) }
@@ -150,6 +151,8 @@ fn Daemon.save(edit self, take board: Board, now: Now) {
 }
 
 fn Daemon.handle(edit self, take event: conns.Event<CallerId>) {
+  claim before Daemon.greet(_, _) { last protocol.is_same_user returned true }
+
   match take event {
     :accepted(connection, _) => if protocol.is_same_user(connection) { @greet(connection) }
     :data(caller, chunk) => @receive(caller, chunk)
