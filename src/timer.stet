@@ -44,6 +44,8 @@ pub type Timer {
 pub Timer is Bytes
 
 pub fn Timer.start(name: Name, serial: Size, kind: Kind, hook: Hook?, now: Now) -> Timer {
+  claim if kind is not :appointment(_) { succeeds and result.dial().clock is :steady }
+
   state: State = match kind {
     :countdown(plan) => :countdown(Countdown.start(plan, now))
     :appointment(due) if due <= now.wall => fail Refusal.in_the_past
@@ -56,12 +58,14 @@ pub fn Timer.start(name: Name, serial: Size, kind: Kind, hook: Hook?, now: Now) 
 
 pub fn Timer.is_finished(self) -> Bool { @state is :countdown(countdown) and countdown.is_finished }
 
-pub fn Timer.is_paused(self) -> Bool {
+fn Timer.dial(self) -> Dial {
   match @state {
-    :countdown(countdown) => countdown.dial.is_paused()
-    :stopwatch(dial) => dial.is_paused()
+    :countdown(countdown) => countdown.dial
+    :stopwatch(dial) => dial
   }
 }
+
+pub fn Timer.is_paused(self) -> Bool { @dial().is_paused() }
 
 // The time until it next ends, if it will.
 pub fn Timer.due_in(self, now: Now) -> Duration? {
@@ -76,6 +80,17 @@ pub spec fn Timer.is_due(self, now: Now) -> Bool { @due_in(now) is some(left) an
 
 pub fn Timer.change(edit self, change: Change, now: Now) {
   claim if fails { self == old self }
+  claim if (old self).dial().clock is :steady { @dial().clock is :steady }
+  claim if change is :pause and not (old self).is_finished() {
+    succeeds
+      and @is_paused()
+      and every later: Now { @dial().reading(later) == (old self).dial().reading(now) }
+  }
+
+  // Nothing but a resume undoes a pause.
+  claim if (old self).is_paused() and not (old self).is_finished() and change is not :resume {
+    @is_paused()
+  }
 
   if @is_finished() and change is not :snooze(_) { fail Refusal.has_ended }
   match edit @state {
