@@ -100,6 +100,17 @@ def bad_callers_hold_nobody_up():
     assert daemon_pid() == pid
 
 
+def large_loads_are_served():
+    # This is about as long as a command line can be.
+    timer("start", "long", *["1ms"] * 100_000, "--forever")
+    assert "of 100000" in timer("wait", "long")
+    timer("cancel", "long")
+
+    timer("start", "crowd", "1s")
+    for waiter in [begin("wait", "crowd") for _ in range(300)]:
+        assert finish(waiter)[0].startswith("crowd ended at")
+
+
 def a_removed_socket_comes_back():
     pid = daemon_pid()
     os.remove(f"{FOLDER}/socket")
@@ -119,6 +130,7 @@ try:
     waiters_outlast_the_daemon()
     downtime_is_reported()
     bad_callers_hold_nobody_up()
+    large_loads_are_served()
     a_removed_socket_comes_back()
     a_daemon_whose_folder_is_removed_gives_way()
 finally:
