@@ -3,7 +3,7 @@ import bytes { Bytes }
 import ./dial { max_length }
 
 pub type Length = Duration where 0s < it <= max_length, "has to be above 0, and at most 1,000 years"
-pub type RoundCount = Size where it > 0, "has to be 1 or more"
+pub type RoundCount = Int where 1 <= it <= Size.largest(), "has to be from 1 to 2^56"
 pub type Rounds = times(RoundCount) | endless
 
 // The label may be empty.
