@@ -14,3 +14,22 @@
 5. Once a command has said that it's done, no crash undoes it, and a command that's refused changes nothing.
 6. All my terminals use the same daemon, even if they start it at the same moment, and no other user can.
 7. The daemon exits when nothing remains to be timed, and never before.
+
+## Other rules
+- A name can't be blank or have control characters. It can be used again once its timer has ended or been canceled.
+- An ended timer stays listed until it's cleared, canceled or replaced. Waiting for it returns at once.
+- A snooze is 5 minutes unless it's given a length. It leaves a paused timer paused, and turns an ended appointment into a countdown.
+- Pausing a paused timer, or resuming a running one, succeeds and changes nothing.
+- A stopwatch can't be snoozed or waited for, and `wait --all` is refused for an endless chain.
+- One round of a chain, and the time that a timer has left, can be at most 1,000 years, which keeps the arithmetic exact.
+- A time of day means the next time that the terminal's zone shows it. One that the clocks skip is moved forward by the length of the skip. A date and time that has passed is refused.
+- A change of the wall clock, or a wake from sleep, is noticed within a second.
+- Downtime is any time when the daemon wasn't running, or went 5 seconds without looking at the clock.
+- A timer's line runs once for all the steps that end together. It may run twice if the daemon dies just after starting it.
+- A line isn't run if its folder has gone. If the system has no room for a process, the daemon stays and tries again. It never waits for a line to finish, or stops one.
+- A command that a timer's line runs prints the missed timers, but leaves them for the next command too.
+- A waiter whose daemon is killed starts another. Any other command is sent only once, and says so if it can't tell whether it was carried out.
+- A command gives up on a daemon that hasn't answered for 30 seconds.
+- The daemon exits 2 seconds after it was last needed. While the disk is failing it refuses changes, but timers still end, and it stays until it has saved them.
+- A damaged state file stops the daemon from starting, and is left as it is. Removing the whole folder ends the daemon and forgets every timer.
+- The folder has to be an absolute path that's closed to other users. Terminals with different folders have different daemons, and machines that share a home each need their own `XDG_STATE_HOME`.
