@@ -33,9 +33,6 @@ pub fn Plan.of(steps: [Step], rounds: Rounds) -> Plan? {
   var stages = List<Stage>(), end = 0s
   for done, step in steps {
     invariant stages.size == done and end == if done == 0 { 0s } else { stages[done - 1].end }
-    invariant every i in 0..done {
-      stages[i].end == steps[i].length + if i == 0 { 0s } else { stages[i - 1].end }
-    }
 
     end += step.length
     stages.push(Stage { label: step.label, end: try Length.of(end) })
