@@ -36,16 +36,16 @@ The socket, the saved timers and the log are in `$XDG_STATE_HOME/timer`, or else
 
 ## What's proved
 The proofs about time are for lengths and dates of up to a few thousand years.
-- The wall clock has no part in a countdown's remaining time or a stopwatch's reading. A new appointment's remaining time is the distance to it on that clock.
+- The wall clock has no part in a countdown's remaining time or a stopwatch's reading, except to measure how long the machine was off. A new appointment's remaining time is the distance to it on that clock.
 - A pause keeps exactly the time that was left, a resume goes on from there, and a snooze adds exactly its length. No step of a paused timer ends.
 - A timer rings just when it's running and its time is up. Catching up late passes no step early, leaves none overdue and moves no later one.
 - An order leaves alone every unfinished timer that it doesn't name, and one that's refused changes nothing.
 - The daemon confirms a change only after saving it, and what's saved decodes to the same timers.
 - If a ring is marked as missed, it's kept until a command acknowledges it.
 - A reboot never winds a countdown back from the last save.
-- The daemon listens and loads the timers only after it has taken the lock, and it doesn't leave of its own accord while a timer is unfinished.
+- The daemon listens and loads the timers only after it has taken the lock, and unless it fails or is killed, it doesn't exit while a timer is unfinished.
 
 ## What's only tested
-Everything else: reading the clocks and the command line, the text that's printed, waking waiters, running commands, noticing downtime, and starting the daemon. The tests run the real commands and daemon on a simulated machine, with races, kills, power cuts, a full disk and a clock that's set, and compare chains with a model that ticks. The scripts in test/ use real processes and signals, but never set the real clock, suspend or reboot.
+Everything else: reading the clocks and the command line, passing each order to its timer, the text that's printed, waking waiters, running commands, noticing downtime, and starting the daemon. The tests run the real commands and daemon on a simulated machine, with races, kills, power cuts, a full disk and a clock that's set, and compare chains with a model that ticks. The scripts in test/ use real processes and signals, but never set the real clock, suspend or reboot.
 
 That the folder is private is checked by every command, and that the other end of the socket is the same user is checked on every connection. No test runs as a second user.
