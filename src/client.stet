@@ -84,7 +84,10 @@ fn try_to_connect(home: Home) -> Greeted? {
     connection = match Net.connect(net.socket_at(home.socket()), 0) {
       :ok(made) => made
       :refused(_) | :timed_out | :canceled | :malformed => return none
-      :denied | :too_many => fail error.other("can't connect to {home.socket()}")
+      // The runtime denies a path that changes while it's being checked, as this one does when a
+      // new daemon replaces a stale socket.
+      :denied => return none
+      :too_many => fail error.other("there are too many open files to connect to the daemon")
     }
 
     if not protocol.is_same_user(connection) {

@@ -83,3 +83,11 @@ test "a daemon that's stopped is reported, and isn't replaced" {
     expect timer("list").starts_with("run  running")
   })
 }
+
+test "a command tries again if the socket is replaced just as it connects" {
+  on_machine(() => {
+    _ = timer("stopwatch run")
+    Net.connect.answer_next(:denied)
+    expect timer("list").starts_with("run  running")
+  })
+}
