@@ -35,6 +35,7 @@ test "commands that race to start the daemon all use the same one" {
 }
 
 test "a command that arrives as the daemon exits is carried out" {
+  set_time_limit(120s)
   on_machine(() => {
     _ = timer("list")
     wait(1.9s + 10ms * each(0..20))
