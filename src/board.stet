@@ -44,6 +44,40 @@ pub fn Board.apply(edit self, order: Order, now: Now) -> List<Timer> {
     }
   }
 
+  // An order is refused only for a reason, and otherwise does to its timer just what it says.
+  claim match order {
+    :start(name, kind, hook) => {
+      is_free = if (old @timers).get(name) is some(timer) { timer.is_finished() }
+      succeeds == (is_free and kind.can_start(now))
+        and if succeeds {
+          @timers.get(name) is some(timer) and timer.is_started_as(name, kind, hook, now)
+        }
+    }
+    :change(name, change) => if (old @timers).get(name) is some(before) {
+      succeeds == before.allows(change, now)
+        and if succeeds {
+          @timers.get(name) is some(timer) and timer.is_changed_from(before, change, now)
+        }
+    } else {
+      fails
+    }
+    :cancel(name) => succeeds == (old @timers).has(name) and not @timers.has(name)
+    :list(name) => self == old self and succeeds == if name is some(one) { @timers.has(one) }
+    :clear => succeeds and every _, timer in @timers { not timer.is_finished() }
+    :acknowledge(shown) => succeeds and every ring in shown { not @missed.has(ring) }
+  }
+
+  // It does nothing to the other timers either, except that a clear forgets the finished ones.
+  claim every name: Name {
+    order.names(name)
+      or (order is :start(started, _, _) and started == name)
+      or (order is :clear and not @timers.has(name))
+      or @timers.get(name) == (old @timers).get(name)
+  }
+
+  // No order stops a command that's due from being run, not even a cancel.
+  claim @owed == old @owed
+
   match order {
     :start(name, kind, hook) => {
       if @timers.get(name) is some(timer) and not timer.is_finished() { fail Refusal.name_in_use }

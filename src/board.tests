@@ -56,6 +56,7 @@ test "orders that make no sense are refused" {
   ) fails Refusal.no_such_timer
   expect board.apply(:change("tea", each(:pause, :resume)), now) fails Refusal.has_ended
   expect board.apply(:change("run", :snooze(1m)), now) fails Refusal.never_ends
+  expect board.apply(:change("eggs", :snooze(24h * 365_000)), now) fails Refusal.too_far_off
   expect board.apply(:start("x", :appointment(now.wall), none), now) fails Refusal.in_the_past
   expect board.apply(
     :start("x", :appointment(now.wall + 24h * 400_000), none),

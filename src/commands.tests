@@ -24,6 +24,19 @@ test "a stopwatch counts up until it's canceled" {
   })
 }
 
+test "a stopwatch goes on from where it was paused" {
+  on_machine(() => {
+    _ = timer("stopwatch run")
+    wait(10s)
+    expect timer("pause run") == "run  paused  10s elapsed\n"
+    wait(1h)
+    expect timer("pause run") == "run  paused  10s elapsed\n"
+    expect timer("resume run") == "run  running  10s elapsed\n"
+    wait(5s)
+    expect timer("resume run") == "run  running  15s elapsed\n"
+  })
+}
+
 test "a mistaken command line starts nothing" {
   on_machine(() => {
     mistake = each(

@@ -42,7 +42,7 @@ pub fn Countdown.is_running(self) -> Bool { not @is_finished and not @dial.is_pa
 pub fn Countdown.left(self, now: Now) -> Duration { @plan.end_of(@position) - @dial.reading(now) }
 
 // Whether the numbers are small enough for arithmetic on times to be exact.
-spec fn Countdown.is_in_range(self, now: Now) -> Bool {
+pub spec fn Countdown.is_in_range(self, now: Now) -> Bool {
   now.is_in_range() and is_in_range(@dial.reading(now)) and is_in_range(@plan.end_of(@position))
 }
 
@@ -100,7 +100,7 @@ pub fn Countdown.resume(edit self, now: Now) {
   @dial.resume(now)
 }
 
-spec fn Countdown.is_at_same_step(self, other: Countdown) -> Bool {
+pub spec fn Countdown.is_at_same_step(self, other: Countdown) -> Bool {
   @plan == other.plan
     and @position == other.position
     and @is_finished == other.is_finished
@@ -112,15 +112,7 @@ spec fn Countdown.is_at_same_step(self, other: Countdown) -> Bool {
 pub fn Countdown.snooze(edit self, length: Length, now: Now) -> Bool {
   claim result == (old @is_finished or (old self).left(now) + length <= max_length)
   claim if not result { self == old self }
-  claim if result and (old self).is_in_range(now) {
-    if old @is_finished {
-      @is_running() and @dial.clock is :steady and @left(now) == length
-    } else {
-      @is_running() == (old self).is_running()
-        and @is_at_same_step(old self)
-        and @left(now) == (old self).left(now) + length
-    }
-  }
+  claim if result { @is_snoozed_from(old self, length, now) }
 
   if @is_finished {
     // "Five more minutes" is a countdown, even after an appointment.
@@ -132,6 +124,20 @@ pub fn Countdown.snooze(edit self, length: Length, now: Now) -> Bool {
   if @left(now) + length > max_length { return false }
   @dial.set_back(length)
   true
+}
+
+pub spec fn Countdown.is_snoozed_from(self, before: Countdown, length: Length, now: Now) -> Bool {
+  if before.is_finished {
+    @is_running()
+      and @dial.clock is :steady
+      and @plan == before.plan
+      and @position == before.position
+      and if before.is_in_range(now) { @left(now) == length }
+  } else {
+    @is_running() == before.is_running()
+      and @is_at_same_step(before)
+      and if before.is_in_range(now) { @left(now) == before.left(now) + length }
+  }
 }
 
 // Whatever the wall clock reads, a countdown has the same time left.

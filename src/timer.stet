@@ -1,8 +1,8 @@
 // One named timer of any kind, and what can be done to it.
 import bytes { Bytes }
 import ./countdown { Countdown, Ending }
-import ./dial { Dial, Now }
-import ./plan { Length, Plan }
+import ./dial { Dial, Now, is_in_range, max_length }
+import ./plan { Length, Plan, Position }
 
 pub type Name = Text where is_name(it), "can't be blank, or have control characters"
 
@@ -45,6 +45,10 @@ pub Timer is Bytes
 
 pub fn Timer.start(name: Name, serial: Size, kind: Kind, hook: Hook?, now: Now) -> Timer {
   claim if kind is not :appointment(_) { succeeds and result.dial().clock is :steady }
+  claim succeeds == kind.can_start(now)
+  claim if succeeds {
+    result.is_started_as(name, kind, hook, now) and result.serial == serial
+  }
 
   state: State = match kind {
     :countdown(plan) => :countdown(Countdown.start(plan, now))
@@ -54,6 +58,32 @@ pub fn Timer.start(name: Name, serial: Size, kind: Kind, hook: Hook?, now: Now) 
   }
 
   Timer { name, state, hook, serial }
+}
+
+pub spec fn Kind.can_start(self, now: Now) -> Bool {
+  if self is :appointment(due) { 0s < due - now.wall <= max_length }
+}
+
+// Whether this is the timer that was asked for, and is running from its very beginning.
+pub spec fn Timer.is_started_as(self, name: Name, kind: Kind, hook: Hook?, now: Now) -> Bool {
+  @name == name
+    and @hook == hook
+    and @ending_count == 0
+    and not @is_finished()
+    and not @is_paused()
+    and (if now.is_in_range() { @dial().reading(now) == 0s })
+    and match kind {
+      :countdown(plan) => @state is :countdown(countdown)
+        and countdown.dial.clock is :steady
+        and countdown.plan == plan
+        and countdown.position == Position {}
+      :appointment(due) => @state is :countdown(countdown)
+        and countdown.plan.last() == countdown.position
+        and if now.is_in_range() {
+          every later: Now { countdown.left(later) == due - later.wall }
+        }
+      :stopwatch => @state is :stopwatch(dial) and dial.clock is :steady
+    }
 }
 
 pub fn Timer.is_finished(self) -> Bool { @state is :countdown(countdown) and countdown.is_finished }
@@ -79,6 +109,8 @@ pub fn Timer.due_in(self, now: Now) -> Duration? {
 pub spec fn Timer.is_due(self, now: Now) -> Bool { @due_in(now) is some(left) and left <= 0s }
 
 pub fn Timer.change(edit self, change: Change, now: Now) {
+  claim succeeds == (old self).allows(change, now)
+  claim if succeeds { @is_changed_from(old self, change, now) }
   claim if fails { self == old self }
   claim if (old self).dial().clock is :steady { @dial().clock is :steady }
   claim if change is :pause and not (old self).is_finished() {
@@ -104,6 +136,50 @@ pub fn Timer.change(edit self, change: Change, now: Now) {
       :resume => dial.resume(now)
       :snooze(_) => fail Refusal.never_ends
     }
+  }
+}
+
+pub spec fn Timer.allows(self, change: Change, now: Now) -> Bool {
+  :snooze(length) = change else return not @is_finished()
+  @state is :countdown(countdown)
+    and (countdown.is_finished or countdown.left(now) + length <= max_length)
+}
+
+// Whether this is what `change` should make of `before`.
+pub spec fn Timer.is_changed_from(self, before: Timer, change: Change, now: Now) -> Bool {
+  @is_same_timer(before)
+    and @ending_count == before.ending_count
+    and @last_ending == before.last_ending
+    and match change {
+      :pause => @is_paused()
+        and @is_at_same_step(before)
+        and every later: Now { @dial().reading(later) == before.dial().reading(now) }
+      :resume => not @is_paused()
+        and @is_at_same_step(before)
+        and (before.is_paused() or self == before)
+        and if before.is_in_range(now) { @dial().reading(now) == before.dial().reading(now) }
+      :snooze(length) => @state is :countdown(countdown)
+        and before.state is :countdown(was)
+        and countdown.is_snoozed_from(was, length, now)
+    }
+}
+
+spec fn Timer.is_same_timer(self, other: Timer) -> Bool {
+  @name == other.name and @serial == other.serial and @hook == other.hook
+}
+
+spec fn Timer.is_at_same_step(self, other: Timer) -> Bool {
+  match @state {
+    :countdown(countdown) => other.state is :countdown(theirs) and countdown.is_at_same_step(theirs)
+    :stopwatch(dial) => other.state is :stopwatch(theirs) and dial.clock == theirs.clock
+  }
+}
+
+// Whether the numbers are small enough for arithmetic on times to be exact.
+pub spec fn Timer.is_in_range(self, now: Now) -> Bool {
+  match @state {
+    :countdown(countdown) => countdown.is_in_range(now)
+    :stopwatch(dial) => now.is_in_range() and is_in_range(dial.reading(now))
   }
 }
 
