@@ -114,24 +114,39 @@ pub fn Board.advance(edit self, now: Now, is_after_downtime: Bool = false) -> Li
   claim @missed == if is_after_downtime { old @missed + result } else { old @missed }
   claim every ring in result {
     if ring.timer.hook is not none {
-      any owed in @owed { owed.ring == ring }
+      any owed in @owed { owed.ring == ring and owed.is_missed == is_after_downtime }
     }
   }
 
   claim every name, timer in old @timers {
     if timer.is_due(now) {
-      any ring in result { ring.timer.name == timer.name }
+      any ring in result { ring.follows(timer, now) and @timers.get(name) == ring.timer }
     } else {
       @timers.get(name) == timer
     }
   }
 
+  // Nothing else rings, and no timer comes from nowhere.
+  claim every ring in result {
+    any _, timer in old @timers { ring.follows(timer, now) }
+  }
+
+  claim every name: Name { @timers.has(name) == (old @timers).has(name) }
+  claim if result.is_empty() { self == old self }
+  claim every owed in old @owed { @owed.has(owed) }
+
   var rings = List<Ring>()
   for _, edit timer in @timers {
     invariant every name, before in old @timers {
       if not _rest.has(name) and before.is_due(now) {
-        any ring in rings { ring.timer.name == before.name }
+        any ring in rings {
+          ring.follows(before, now) and @timers.get(name) == ring.timer
+        }
       }
+    }
+
+    invariant every ring in rings {
+      any _, before in old @timers { ring.follows(before, now) }
     }
 
     if timer.advance(now) is some(ring) { rings.push(ring) }

@@ -50,20 +50,7 @@ pub spec fn Countdown.is_in_range(self, now: Now) -> Bool {
 pub fn Countdown.advance(edit self, now: Now) -> Ending? {
   claim (result is not none) == ((old self).is_running() and (old self).left(now) <= 0s)
   claim if result is none { self == old self }
-
-  // Nothing overdue is left behind, and no step is passed before its time.
-  claim if (old self).is_in_range(now) and @is_running() { @left(now) > 0s }
-  claim if (old self).is_in_range(now) and result is some(ending) {
-    @plan.end_of(ending.position) <= @dial.reading(now)
-      and if @is_finished {
-        @plan.last() == ending.position
-      } else {
-        @plan.start_of(@position) == @plan.end_of(ending.position)
-      }
-  }
-
-  // Looking late doesn't move any later step.
-  claim @dial == old @dial and @plan == old @plan
+  claim if result is some(ending) { @is_caught_up_from(old self, ending, now) }
 
   if not @is_running() or @left(now) > 0s { return none }
 
@@ -84,6 +71,28 @@ pub fn Countdown.advance(edit self, now: Now) -> Ending? {
     position: latest,
     at: now.wall - (elapsed - @plan.end_of(latest)),
   }
+}
+
+pub spec fn Countdown.is_caught_up_from(self, before: Countdown, ending: Ending, now: Now) -> Bool {
+  // Looking late doesn't move any later step.
+  @dial == before.dial
+    and @plan == before.plan
+    and ending.position.step < @plan.step_count()
+    and if before.is_in_range(now) {
+      overdue = @dial.reading(now) - @plan.end_of(ending.position)
+
+      // No step is passed before its time, and nothing overdue is left behind.
+      overdue >= 0s
+        and ending.at == now.wall - overdue
+        and ending.count == @plan.number_of(ending.position) - @plan.number_of(before.position) + 1
+        and if @is_finished {
+          @plan.last() == ending.position and @position == ending.position
+        } else {
+          @left(now) > 0s
+            and @plan.start_of(@position) == @plan.end_of(ending.position)
+            and if @plan.rounds is :times(count) { @position.round < count }
+        }
+    }
 }
 
 pub fn Countdown.pause(edit self, now: Now) {

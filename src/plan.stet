@@ -68,6 +68,11 @@ pub spec fn Plan.start_of(self, position: Position) -> Duration {
     + if position.step == 0 { 0s } else { @stages[position.step - 1].end }
 }
 
+// How many steps come before this one in the whole chain.
+pub spec fn Plan.number_of(self, position: Position) -> Int {
+  position.round * @step_count() + position.step
+}
+
 // The step that's in progress after this much time, if the rounds never ran out. It takes no longer
 // to find after a year than after a second.
 pub fn Plan.position_at(self, elapsed: Duration) -> Position {
@@ -83,6 +88,12 @@ pub fn Plan.position_at(self, elapsed: Duration) -> Position {
 
 // The position of the very last step, unless the chain never ends.
 pub fn Plan.last(self) -> Position? {
+  claim match @rounds {
+    :times(count) =>
+      result is some(last) and last.round + 1 == count and last.step + 1 == @step_count()
+    :endless => result is none
+  }
+
   :times(count) = @rounds else return none
   Position { round: count - 1, step: @step_count() - 1 }
 }

@@ -99,6 +99,8 @@ pub fn Timer.is_paused(self) -> Bool { @dial().is_paused() }
 
 // The time until it next ends, if it will.
 pub fn Timer.due_in(self, now: Now) -> Duration? {
+  claim (result is some(left) and left <= 0s) == @is_due(now)
+
   if @state is :countdown(countdown) and countdown.is_running() {
     countdown.left(now)
   } else {
@@ -106,7 +108,12 @@ pub fn Timer.due_in(self, now: Now) -> Duration? {
   }
 }
 
-pub spec fn Timer.is_due(self, now: Now) -> Bool { @due_in(now) is some(left) and left <= 0s }
+pub spec fn Timer.is_due(self, now: Now) -> Bool {
+  @state is :countdown(countdown)
+    and not countdown.is_finished
+    and not countdown.dial.is_paused()
+    and countdown.left(now) <= 0s
+}
 
 pub fn Timer.change(edit self, change: Change, now: Now) {
   claim succeeds == (old self).allows(change, now)
@@ -189,7 +196,7 @@ pub data Ring { timer: Timer, ending: Ending }
 pub fn Timer.advance(edit self, now: Now) -> Ring? {
   claim (result is not none) == (old self).is_due(now)
   claim if result is some(ring) {
-    ring.timer == self and @name == old @name
+    ring.timer == self and ring.follows(old self, now)
   } else {
     self == old self
   }
@@ -201,6 +208,17 @@ pub fn Timer.advance(edit self, now: Now) -> Ring? {
   @ending_count += ending.count
   @last_ending = ending
   Ring { timer: self, ending }
+}
+
+// Whether this is the ring that `before` gives when it's looked at now.
+pub spec fn Ring.follows(self, before: Timer, now: Now) -> Bool {
+  before.is_due(now)
+    and @timer.is_same_timer(before)
+    and @timer.ending_count == before.ending_count + @ending.count
+    and @timer.last_ending == @ending
+    and @timer.state is :countdown(countdown)
+    and before.state is :countdown(was)
+    and countdown.is_caught_up_from(was, @ending, now)
 }
 
 // What a waiter is waiting for. It still means the same after the daemon has been restarted.
