@@ -178,12 +178,23 @@ pub fn Board.ticket(self, name: Name, is_for_whole_chain: Bool) -> Ticket {
 
 // Returns none while the ticket's holder has to go on waiting.
 pub fn Board.ring_for(self, ticket: Ticket) -> Ring? {
+  claim if @timers.get(ticket.name) is some(timer) and timer.serial == ticket.serial {
+    succeeds and result == timer.ring_for(ticket)
+  } else {
+    fails
+  }
+
   timer = @timers.get(ticket.name) else fail Refusal.canceled
   if timer.serial != ticket.serial { fail Refusal.canceled }
   timer.ring_for(ticket)
 }
 
 pub fn Board.next_due_in(self, now: Now) -> Duration? {
+  // Sleeping this long passes no timer's end.
+  claim every _, timer in @timers {
+    if timer.due_in(now) is some(left) { result is some(soonest) and soonest <= left }
+  }
+
   @timers.filter_map((_, timer) => timer.due_in(now)).min()
 }
 

@@ -74,3 +74,16 @@ test "a ticket is for one timer, and not for the next of its name" {
   _ = board.advance(after(2m))
   expect board.ring_for(ticket) fails Refusal.canceled
 }
+
+test "a hook that can't be started stays owed, and holds up no other" {
+  var board = Board.new()
+  bell = Hook { line: "bell", folder: "/", variables: [] }
+  for name in ["a", "b", "c"] {
+    _ = board.apply(:start(name, :countdown(Plan.once(1m)), bell), after(0s))
+  }
+
+  _ = board.advance(after(1m))
+  expect not board.settle_owed(_ => false) and board.owed.size == 3
+  expect board.settle_owed(owed => owed.ring.timer.name != "b")
+  expect board.owed.map(owed => owed.ring.timer.name) == ["b"]
+}

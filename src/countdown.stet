@@ -13,6 +13,7 @@ pub type Countdown {
   pub readonly position: Position = Position {},
   pub readonly is_finished: Bool = false,
 } where position.step < plan.step_count()
+  claim if @plan.rounds is :times(count) { @position.round < count }
 
 pub Countdown is Bytes
 
@@ -84,13 +85,12 @@ pub spec fn Countdown.is_caught_up_from(self, before: Countdown, ending: Ending,
       // No step is passed before its time, and nothing overdue is left behind.
       overdue >= 0s
         and ending.at == now.wall - overdue
+        and ending.count >= 1
         and ending.count == @plan.number_of(ending.position) - @plan.number_of(before.position) + 1
         and if @is_finished {
           @plan.last() == ending.position and @position == ending.position
         } else {
-          @left(now) > 0s
-            and @plan.start_of(@position) == @plan.end_of(ending.position)
-            and if @plan.rounds is :times(count) { @position.round < count }
+          @left(now) > 0s and @plan.start_of(@position) == @plan.end_of(ending.position)
         }
     }
 }

@@ -226,6 +226,15 @@ pub data Ticket { name: Name, serial: Size, endings_seen: Size, is_for_whole_cha
 
 // A timer that's already finished gives a ticket for its last ending, so the wait is over at once.
 pub fn Timer.ticket(self, is_for_whole_chain: Bool) -> Ticket {
+  claim succeeds
+    == (@state is :countdown(it_ends) and not (is_for_whole_chain and it_ends.plan.last() is none))
+  claim if succeeds {
+    result.name == @name
+      and result.serial == @serial
+      and result.is_for_whole_chain == is_for_whole_chain
+      and (@is_finished() or result.endings_seen == @ending_count)
+  }
+
   :countdown(countdown) = @state else fail Refusal.never_ends
   if is_for_whole_chain and countdown.plan.rounds is :endless { fail Refusal.never_ends }
 
@@ -234,7 +243,21 @@ pub fn Timer.ticket(self, is_for_whole_chain: Bool) -> Ticket {
 }
 
 pub fn Timer.ring_for(self, ticket: Ticket) -> Ring? {
+  // A waiter never wakes before a step has ended. Only a ring changes that count.
+  claim if @ending_count == ticket.endings_seen { result is none }
+  claim if ticket.is_for_whole_chain and not @is_finished() { result is none }
+
   if @ending_count <= ticket.endings_seen { return none }
   if ticket.is_for_whole_chain and not @is_finished() { return none }
   Ring { timer: self, ending: try @last_ending }
+}
+
+// The next ring answers a waiter, unless it's waiting for a chain that has further to go.
+pub proof fn answers_its_waiter(ring: Ring, before: Timer, ticket: Ticket, now: Now) {
+  require ring.follows(before, now), before.is_in_range(now)
+  require ticket.endings_seen <= before.ending_count
+
+  claim if ring.timer.is_finished() or not ticket.is_for_whole_chain {
+    ring.timer.ring_for(ticket) == ring
+  }
 }
