@@ -49,6 +49,9 @@ type Daemon {
 pub fn run(home: Home) {
   claim before store.load(_) { Post.take_up returned some(_) }
 
+  // An order is carried out at the very instant that the timers have been brought up to.
+  claim before Board.apply(_, _, now) { last Daemon.catch_up returned now }
+
   var post = Post.take_up(home) else return
   var daemon = Daemon.load(home)
   daemon.serve(edit post)
@@ -103,6 +106,8 @@ fn Daemon.is_needed(self) -> Bool {
 
 // Ends the timers whose time is up, and returns the time that it went by.
 fn Daemon.catch_up(edit self) -> Now {
+  claim last Boot.now returned result and last Board.advance(_, result, _) returned _
+
   now = @boot.now()
   was_down = not (@last_look is some(last) and now.steady - last < longest_gap)
   @last_look = now.steady
@@ -177,6 +182,9 @@ fn Daemon.greet(edit self, take connection: net.Conn) {
 
 // A connection carries one request, and anything after that is ignored.
 fn Daemon.receive(edit self, caller: CallerId, chunk: [u8]) {
+  // That instant is after the request arrived, however long ago its caller was greeted.
+  claim before Board.apply(_, _, _) { Daemon.catch_up returned _ }
+
   edit received = @unread.get(caller) else return
   received.extend(chunk)
   body = protocol.take_frame(edit received) else return

@@ -10,6 +10,7 @@ import ./main
 with scenarios
 
 pub const state_file = "/home/ann/.local/state/timer/state"
+pub const socket_file = "/home/ann/.local/state/timer/socket"
 const pid_file = "/daemon.pid"
 const boot_id_file = "/proc/sys/kernel/random/boot_id"
 

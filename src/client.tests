@@ -1,0 +1,28 @@
+// A command is greeted and then sends its request. Here the test plays the command, so that things
+// can happen between the two.
+import server/scenarios { move_clock, wait }
+import ./board { Order }
+import ./machine { on_machine, shell_runs, socket_file, timer }
+
+with scenarios
+
+fn greeted_link() -> Link {
+  :ok(connection) = Net.connect(net.socket_at(socket_file), 0) else panic("a daemon is running")
+  var link = Link { connection }
+  expect link.next() is some(:greeting(_, _))
+  link
+}
+
+test "a timer whose time is up rings before an order can stop it" {
+  on_machine(() => {
+    _ = timer("at tea 09:05 --run bell")
+    var link = greeted_link()
+    wait(100ms)
+    move_clock(10m)  // The daemon is asleep, and it's the order that wakes it.
+
+    order: Order = each(:change("tea", :pause), :change("tea", :snooze(1h)), :cancel("tea"))
+    answer = link.ask(:order(order))
+    expect (answer is some(:refused(:has_ended))) == (order is :change(_, :pause))
+    expect shell_runs().size == 1
+  })
+}
