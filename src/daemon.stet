@@ -108,6 +108,16 @@ fn Daemon.is_needed(self) -> Bool {
 fn Daemon.catch_up(edit self) -> Now {
   claim last Boot.now returned result and last Board.advance(_, result, _) returned _
 
+  // The first look follows downtime, and so does one that comes 5 seconds after the last.
+  claim @last_look == result.steady
+  claim before Board.advance(_, now, is_after_downtime) {
+    is_after_downtime == if old @last_look is some(last) { now.steady - last >= 5s }
+  }
+
+  claim after Board.advance(_, _, _) returned rings {
+    Board.settle_owed called and (rings.is_empty() or Daemon.wake_waiters called)
+  }
+
   now = @boot.now()
   was_down = not (@last_look is some(last) and now.steady - last < longest_gap)
   @last_look = now.steady
@@ -125,10 +135,26 @@ fn Daemon.catch_up(edit self) -> Now {
 }
 
 fn Daemon.wake_waiters(edit self, now: Now) {
-  for caller, ticket in copy @waiters { @wake_or_hold(caller, ticket, now) }
+  // Nobody is left waiting for a timer that has rung or been canceled.
+  claim every _, ticket in @waiters { @board.ring_for(ticket) returns none }
+
+  waiters = copy @waiters
+  for caller, ticket in waiters {
+    invariant every waiter, held in @waiters {
+      _rest.has(waiter) or @board.ring_for(held) returns none
+    }
+
+    @wake_or_hold(caller, ticket, now)
+  }
 }
 
 fn Daemon.wake_or_hold(edit self, caller: CallerId, ticket: Ticket, now: Now) {
+  claim if @board.ring_for(ticket) returns none {
+    @waiters.get(caller) == ticket and Daemon.answer never called
+  } else {
+    not @waiters.has(caller) and Daemon.answer called
+  }
+
   rang = @board.ring_for(ticket) catch refusal { return @answer(caller, :refused(refusal)) }
   if rang is some(ring) { @answer(caller, :rang(ring, now)) } else { @waiters[caller] = ticket }
 }

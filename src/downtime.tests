@@ -2,7 +2,9 @@
 import server/scenarios {
   CommandResult, main_host, move_clock, read_file, run_command, set_disk_fault, wait, write_file,
 }
-import ./machine { daemon_is_running, on_machine, reboot, shell_runs, state_file, timer }
+import ./machine {
+  daemon_is_running, latest_daemon, on_machine, reboot, shell_runs, state_file, timer,
+}
 
 with scenarios
 
@@ -124,6 +126,18 @@ test "time that the machine is asleep counts, and is downtime" {
     main_host().pause(5m)
     wait(6m)
     expect run_command("list").stderr == "timer: tea ended at 09:03:00, while the daemon was down\n"
+  })
+}
+
+test "five seconds without a look at the clock is downtime, and less isn't" {
+  on_machine(() => {
+    (gap, is_downtime) = each((4.8s, false), (5s, true))
+    _ = timer("start tea 3s --run bell")
+    latest_daemon().signal(:stop)
+    wait(gap)
+    latest_daemon().signal(:cont)
+    expect run_command("list").stderr.contains("while the daemon was down") == is_downtime
+    expect shell_runs().map(run => run.variables["TIMER_MISSED"] == "1") == [is_downtime]
   })
 }
 

@@ -44,7 +44,7 @@ test "setting the clock past an appointment wakes its waiter within a second" {
   on_machine(() => {
     _ = timer("at lunch 12:00")
     waiter = start_command("wait lunch")
-    wait(5s)
+    wait(each(5s, 5.5s, 6.1s, 7.3s))  // Wherever the daemon is in its sleep.
     move_clock(4h)
     expect waiter.wait_for_exit(1.1s) == 0 and waiter.stdout() == "lunch ended at 12:00:00\n"
   })
