@@ -31,5 +31,6 @@
 - A waiter whose daemon is killed starts another. Any other command is sent only once, and says so if it can't tell whether it was carried out.
 - A command gives up on a daemon that hasn't answered for 30 seconds.
 - The daemon exits 2 seconds after it was last needed. While the disk is failing it refuses changes, but timers still end, and it stays until it has saved them.
+- If the disk fails after a change has replaced the file, the daemon undoes the change, and writes the file again as soon as it can. The command exits with 3, and says that a crash before then may bring the change back.
 - A damaged state file stops the daemon from starting, and is left as it is. Removing the whole folder ends the daemon and forgets every timer.
 - The folder has to be an absolute path that's closed to other users. Terminals with different folders have different daemons, and machines that share a home each need their own `XDG_STATE_HOME`.

@@ -247,6 +247,10 @@ fn Daemon.carry_out(edit self, order: Order, now: Now) -> Message {
   timers = changed.apply(order, now) catch refusal { return :refused(refusal) }
   if order is not :list(_) {
     @save(changed, now) catch e {
+      if store.may_have_saved(@home, now) {
+        return :failed("it couldn't be saved and was undone, but a crash may bring it back: {e}")
+      }
+
       return :failed("nothing was changed, since it couldn't be saved: {e}")
     }
   }

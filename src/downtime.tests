@@ -73,6 +73,38 @@ test "on a full disk, an order changes nothing, and timers still end" {
   })
 }
 
+// Snoozes a paused minute by another, on a disk that fails at each sync in turn and stays broken.
+// The last of those comes when the file has already been replaced.
+fn snooze_as_the_disk_fails() -> CommandResult {
+  _ = timer("start tea 1m")
+  _ = timer("pause tea")
+  good_syncs = each(0..=3)
+  set_disk_fault(:error_after(good_syncs), optional: true)
+  result = run_command("snooze tea 1m")
+  expect result.exit_code == if good_syncs == 3 { 0 } else { 3 }  // So no sync is left out.
+  result
+}
+
+test "a save that fails is put right once the disk works again" {
+  on_machine(() => {
+    result = snooze_as_the_disk_fails()
+    set_disk_fault(:ok)
+    wait(1.1s)
+    if each(false, true) { main_host().kill() } else { reboot(1s) }
+    expect timer("list") == "tea  paused  {if result.exit_code == 0 { 2 } else { 1 }}m left\n"
+  })
+}
+
+test "a command that fails says so if a crash could still bring its change back" {
+  on_machine(() => {
+    result = snooze_as_the_disk_fails()
+    main_host().kill()
+    set_disk_fault(:ok)
+    may_be_kept = result.exit_code == 0 or result.stderr.contains("a crash may bring it back")
+    expect timer("list") == "tea  paused  {if may_be_kept { 2 } else { 1 }}m left\n"
+  })
+}
+
 test "a damaged file is reported, and isn't overwritten" {
   on_machine(() => {
     _ = timer("stopwatch run")

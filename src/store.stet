@@ -24,5 +24,11 @@ pub fn save(home: Home, saved: Saved) {
   io.save_private(home.state(), bytes.encode(saved))
 }
 
+// Whether a save that was made at this time, and failed, may have replaced the file all the same.
+pub fn may_have_saved(home: Home, at: Now) -> Bool {
+  saved = load(home) catch _ { return true }
+  saved?.at == at
+}
+
 // What was saved is what's loaded.
 claim every saved: Saved { bytes.try_decode<Saved>(bytes.encode(saved)) == saved }
