@@ -132,7 +132,7 @@ pub fn Board.advance(edit self, now: Now, is_after_downtime: Bool = false) -> Li
   }
 
   claim every name: Name { @timers.has(name) == (old @timers).has(name) }
-  claim if result.is_empty() { self == old self }
+  claim if result.is_empty() { identical(self, old self) }
   claim every owed in old @owed { @owed.has(owed) }
 
   var rings = List<Ring>()
@@ -163,8 +163,13 @@ pub fn Board.advance(edit self, now: Now, is_after_downtime: Bool = false) -> Li
 // Passes each owed hook to `settle`, and keeps those for which it returns false. Returns whether
 // any was settled.
 pub fn Board.settle_owed(edit self, settle: fn(Owed) -> Bool) -> Bool {
+  claim identical(self, Board { ..old self, owed: @owed })
+  claim result or @owed == old @owed
+
   before = @owed.size
-  for owed in replace(edit @owed, []) {
+  for done, owed in replace(edit @owed, []) {
+    invariant @owed.size < done or @owed == (old @owed)[..done]
+
     if not settle(owed) { @owed.push(owed) }
   }
 

@@ -2,7 +2,7 @@
 // can happen between the two.
 import server/scenarios { move_clock, wait }
 import ./board { Order }
-import ./machine { on_machine, shell_runs, socket_file, timer }
+import ./machine { daemon_is_running, on_machine, shell_runs, socket_file, timer }
 
 with scenarios
 
@@ -24,5 +24,26 @@ test "a timer whose time is up rings before an order can stop it" {
     answer = link.ask(:order(order))
     expect (answer is some(:refused(:has_ended))) == (order is :change(_, :pause))
     expect shell_runs().size == 1
+  })
+}
+
+test "the daemon stays for a command that it has greeted, however slow that is" {
+  on_machine(() => {
+    _ = timer("list")
+    var link = greeted_link()
+    wait(20s)
+    expect link.ask(:order(:start("run", :stopwatch, none))) is some(:done([_], _))
+    expect timer("list").starts_with("run  running")
+  })
+}
+
+test "a command that leaves without a request doesn't keep the daemon" {
+  on_machine(() => {
+    _ = timer("list")
+    _ = greeted_link()
+    wait(1.9s)
+    expect daemon_is_running()
+    wait(1.2s)
+    expect not daemon_is_running()
   })
 }

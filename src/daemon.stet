@@ -77,7 +77,13 @@ fn Daemon.load(home: Home) -> Daemon {
 }
 
 fn Daemon.serve(edit self, edit post: Post) {
-  claim if succeeds { not @board.has_anything_to_time() }
+  // It doesn't leave a timer, a command that it has greeted, a hook or a save unfinished.
+  claim if succeeds {
+    not @board.has_anything_to_time()
+      and @connections.is_empty()
+      and @board.owed.is_empty()
+      and @saved_at is not none
+  }
 
   var last_needed = Clock.monotonic()
   loop {
@@ -112,6 +118,12 @@ fn Daemon.catch_up(edit self) -> Now {
   claim @last_look == result.steady
   claim before Board.advance(_, now, is_after_downtime) {
     is_after_downtime == if old @last_look is some(last) { now.steady - last >= 5s }
+  }
+
+  // The file is only taken to be up to date if nothing has changed, or the board has been saved.
+  claim if @saved_at is not none {
+    (old @saved_at is not none and identical(@board, old @board) and store.save never called)
+      or (last store.save(_, saved) returned _ and identical(saved.board, @board))
   }
 
   claim after Board.advance(_, _, _) returned rings {
@@ -172,6 +184,9 @@ fn Daemon.save_if_stale(edit self, now: Now) {
 
 // Makes `board` the daemon's, once it's on the disk.
 fn Daemon.save(edit self, take board: Board, now: Now) {
+  claim if fails { @saved_at is none and identical(@board, old @board) }
+  claim before store.save(_, saved) { saved.boot == old @boot and saved.at == now }
+
   @saved_at = none  // A save that fails may still have replaced the file.
   saved = Saved { board, boot: @boot, at: now }
   store.save(@home, saved)
@@ -242,6 +257,16 @@ fn Daemon.carry_out(edit self, order: Order, now: Now) -> Message {
   }
 
   claim if result is not :done(_, _) { identical(@board, old @board) }
+  claim if result is :failed(_) { @saved_at is none }
+
+  // The board that's kept, and the answer, are those that the order made.
+  claim before Board.apply(board, applied, at) {
+    identical(board, old @board) and applied == order and at == now
+  }
+
+  claim if result is :done(timers, _) and order is not :list(_) {
+    any Board.apply(board, _, _) returned made { identical(board, @board) and made == timers }
+  }
 
   var changed = copy @board
   timers = changed.apply(order, now) catch refusal { return :refused(refusal) }

@@ -20,6 +20,7 @@ pub fn load(home: Home) -> Saved? {
 
 pub fn save(home: Home, saved: Saved) {
   claim if succeeds { io.save_private returned _ }
+  claim before io.save_private(_, contents) { contents == bytes.encode(saved) }
 
   io.save_private(home.state(), bytes.encode(saved))
 }
