@@ -80,6 +80,8 @@ fn connect(home: Home) -> Greeted {
 
 // Returns none if the socket is absent or stale, or its daemon exits before it greets this command.
 fn try_to_connect(home: Home) -> Greeted? {
+  claim if succeeds and result is not none { last protocol.is_same_user returned true }
+
   tasks.limit_waits(patience, () => {
     connection = match Net.connect(net.socket_at(home.socket()), 0) {
       :ok(made) => made

@@ -9,6 +9,12 @@ pub type Home { pub readonly folder: Path }
 
 // The socket is here too, and not in XDG_RUNTIME_DIR, which only some of a user's sessions have.
 pub fn Home.open() -> Home {
+  claim if succeeds {
+    last file_details.metadata(_, _) returned some(details)
+      and last Process.user returned details.user
+      and (details.mode & 0o077) == 0
+  }
+
   folder = settings.path("XDG_STATE_HOME/timer")
     else settings.path("HOME/.local/state/timer")
     else fail settings.invalid("HOME", "it isn't set")

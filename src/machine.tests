@@ -9,6 +9,7 @@ import ./main
 
 with scenarios
 
+pub const home_folder = "/home/ann/.local/state/timer"
 pub const state_file = "/home/ann/.local/state/timer/state"
 pub const socket_file = "/home/ann/.local/state/timer/socket"
 const pid_file = "/daemon.pid"

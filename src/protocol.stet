@@ -35,6 +35,10 @@ pub fn take_frame(edit received: List<u8>) -> List<u8>? {
 }
 
 pub fn is_same_user(connection: net.Conn) -> Bool {
+  claim result
+    == (last Sockets.peer_credentials returned :known(peer)
+      and last Process.user returned peer.user)
+
   Sockets.peer_credentials(connection) is :known(peer) and peer.user == Process.user()
 }
 
