@@ -1,0 +1,232 @@
+// Compares the real commands and daemon with a plain model that's written from the spec and the
+// notes, and shares no code with them.
+//
+// The model counts in ticks. A command takes a few milliseconds, so the real timers are always a
+// little ahead of it, and never by a whole tick.
+import time
+import server/scenarios { HostProcess, main_host, move_clock, run_command, start_command, wait }
+import ./machine { on_machine, reboot, shell_runs }
+
+with scenarios
+
+const tick = 10s
+
+type Name = tea | egg
+type Ticks = Int where 1 <= it <= 3
+type Shift = Int where -3 <= it <= 3
+type Lengths = List<Ticks> where 1 <= it.size <= 2
+type Kind = chain(Lengths, rounds: Ticks?) | appointment(Shift) | stopwatch
+
+type Action =
+  | start(Name, Kind)
+  | pause(Name)
+  | resume(Name)
+  | snooze(Name, Ticks)
+  | cancel(Name)
+  | clear
+  | wait_for(Name, is_for_all: Bool)
+  | pass(Ticks)
+  | set_clock(Shift)
+  | kill(down_for: Ticks, Shift)
+  | reboot(off_for: Ticks)
+
+type Actions = List<Action> where it.size <= 16
+
+data Timer {
+  // A stopwatch has no lengths, and what it has left goes down from 0.
+  lengths: List<Int> = [],
+  total_steps: Int? = none,
+  step: Int = 0,
+  left: Int = 0,
+  is_appointment: Bool = false,
+  is_paused: Bool = false,
+  has_ended: Bool = false,
+}
+
+// Returns how many steps ended.
+fn Timer.pass(edit self, ticks: Int, shift: Int) -> Int {
+  if @is_paused or @has_ended { return 0 }
+  @left -= ticks + if @is_appointment { shift } else { 0 }
+
+  var ended = 0
+  while @left <= 0 and not @has_ended and not @lengths.is_empty() {
+    ended += 1
+    if @total_steps == @step + 1 {
+      @has_ended = true
+    } else {
+      @step += 1
+      @left += @lengths[@step % @lengths.size]
+    }
+  }
+
+  ended
+}
+
+fn Timer.row(self) -> Text {
+  if @has_ended { return "ended" }
+  "{if @is_paused { "paused" } else { "running" }} {@left}"
+}
+
+data Waiter { process: HostProcess, name: Name, is_for_all: Bool, exit_code: Int? }
+
+data World {
+  wall: Moment,
+  timers: Map<Name, Timer> = Map(),
+  waiters: List<Waiter> = [],
+  // Each step that has ended, and whether that was during downtime.
+  endings: List<(Text, Bool)> = [],
+  unreported: List<Text> = [],
+}
+
+fn World.pass(edit self, ticks: Int, shift: Int, is_down: Bool) {
+  @wall += tick * (ticks + shift)
+  if is_down { @waiters.clear() }  // They died with the daemon.
+
+  for name in Name.all {
+    edit timer = @timers.get(name) else continue
+    ended = timer.pass(ticks, shift)
+    if ended == 0 { continue }
+
+    for _ in 0..ended { @endings.push((name.name, is_down)) }
+    if is_down { @unreported.push(name.name) }
+    for edit waiter in @waiters {
+      if waiter.name == name and (timer.has_ended or not waiter.is_for_all) {
+        waiter.exit_code = waiter.exit_code else 0
+      }
+    }
+  }
+}
+
+// Runs a command, and returns whether it was accepted.
+fn command(arguments: Str, is_allowed: Bool) -> Bool {
+  expect run_command(arguments).exit_code == if is_allowed { 0 } else { 1 }
+  is_allowed
+}
+
+fn World.start(edit self, name: Name, kind: Kind) {
+  is_free = @timers.get(name)?.has_ended else true
+  match kind {
+    :chain(lengths, rounds) => {
+      steps = lengths.map(length => "{tick * length}").join(" ")
+      repeat = if rounds is some(count) { "--rounds {count}" } else { "--forever" }
+      if not command("start {name.name} {steps} {repeat} --run bell", is_free) { return }
+      @timers[name] = Timer {
+        lengths: lengths.map(length => Int(length)),
+        total_steps: rounds.map(count => count * lengths.size),
+        left: lengths[0],
+      }
+    }
+    :appointment(ahead) => {
+      due = time.format(@wall + tick * ahead)
+      if not command("at {name.name} {due} --run bell", is_free and ahead > 0) { return }
+      @timers[name] = Timer { lengths: [ahead], total_steps: 1, left: ahead, is_appointment: true }
+    }
+    :stopwatch => if command("stopwatch {name.name}", is_free) { @timers[name] = Timer {} }
+  }
+}
+
+fn World.set_paused(edit self, word: Str, name: Name, is_paused: Bool) {
+  if command("{word} {name.name}", @timers.get(name)?.has_ended == false) {
+    @timers[name].is_paused = is_paused
+  }
+}
+
+fn World.snooze(edit self, name: Name, ticks: Int) {
+  can_end = @timers.get(name) is some(found) and not found.lengths.is_empty()
+  if not command("snooze {name.name} {tick * ticks}", can_end) { return }
+
+  edit timer = @timers[name]
+  if timer.has_ended {
+    timer = Timer { ..timer, left: 0, is_appointment: false, has_ended: false }
+  }
+
+  timer.left += ticks
+}
+
+fn World.wait_for(edit self, name: Name, is_for_all: Bool) {
+  exit_code: Int? = match @timers.get(name) {
+    none => 1
+    some(timer) if timer.lengths.is_empty() or (is_for_all and timer.total_steps is none) => 1
+    some(timer) => if timer.has_ended { 0 } else { none }
+  }
+
+  process = start_command("wait {name.name}{if is_for_all { " --all" } else { "" }}")
+  @waiters.push(Waiter { process, name, is_for_all, exit_code })
+}
+
+fn World.act(edit self, action: Action) {
+  match action {
+    :start(name, kind) => @start(name, kind)
+    :pause(name) => @set_paused("pause", name, true)
+    :resume(name) => @set_paused("resume", name, false)
+    :snooze(name, ticks) => @snooze(name, ticks)
+    :cancel(name) => if command("cancel {name.name}", @timers.has(name)) {
+      @timers.swap_remove(name)
+      for edit waiter in @waiters {
+        if waiter.name == name { waiter.exit_code = waiter.exit_code else 1 }
+      }
+    }
+    :clear => if command("clear", true) { @timers.retain((_, timer) => not timer.has_ended) }
+    :wait_for(name, is_for_all) => @wait_for(name, is_for_all)
+    :pass(ticks) => {
+      wait(tick * ticks)
+      @pass(ticks, 0, is_down: false)
+    }
+    :set_clock(shift) => {
+      move_clock(tick * shift)
+      @pass(0, shift, is_down: false)
+    }
+    :kill(ticks, shift) => {
+      main_host().kill()
+      wait(tick * ticks)
+      move_clock(tick * shift)
+      @pass(ticks, shift, is_down: true)
+    }
+    :reboot(ticks) => {
+      reboot(tick * ticks)
+      @pass(ticks, 0, is_down: true)
+    }
+  }
+}
+
+// Turns a line of `timer list` into its name and the model's form of it.
+fn read_row(line: Str) -> (Text, Text) {
+  [name, status, length, unit, ..] = line.words().list() else panic("a row has four words")
+  if status == "ended" { return (name, status) }
+
+  shown = time.parse_duration(length) else panic("it's a length")
+  (name, "{status} {if unit == "left" { shown.round_up(tick) / tick } else { -(shown / tick) }}")
+}
+
+fn World.compare(edit self) {
+  listed = run_command("list")
+  expect listed.exit_code == 0
+  expect Map.of(listed.stdout.lines(), line => read_row(line))
+    == Map.of_pairs(@timers.map((name, timer) => (Text(name.name), timer.row())))
+
+  reported = listed.stderr.lines().map(line => Text(line.words().get(1) else line))
+  expect reported.sorted() == replace(edit @unreported, []).sorted()
+
+  heard = shell_runs().flat_map(
+    run => List.filled(
+      run.variables["TIMER_COUNT"].to_int() else panic("it's a number"),
+      (run.variables["TIMER_NAME"], run.variables["TIMER_MISSED"] == "1"),
+    )
+  )
+  expect heard.sorted() == @endings.sorted()
+
+  wait(50ms)
+  for waiter in @waiters { expect waiter.process.exit_code() == waiter.exit_code }
+}
+
+test "the whole program agrees with a plain model" (tea: Kind, egg: Kind, actions: Actions) {
+  on_machine(() => {
+    var world = World { wall: Clock.now() }
+    world.start(:tea, tea)
+    world.start(:egg, egg)
+    for action in actions {
+      world.act(action)
+      world.compare()
+    }
+  })
+}
