@@ -116,6 +116,35 @@ test "a damaged file is reported, and isn't overwritten" {
   })
 }
 
+test "a file that can't be read isn't taken for an empty one" {
+  on_machine(() => {
+    _ = timer("stopwatch run")
+    main_host().kill()
+    main_host().edit_disk(disk => disk.denied.push(state_file))
+    result = run_command("start tea 1m")
+    expect result.exit_code == 3 and result.stderr.contains("the daemon couldn't start")
+    main_host().edit_disk(disk => disk.denied.clear())
+    expect timer("list").starts_with("run  running")
+  })
+}
+
+test "timers that ended during the same downtime are each reported once, with their own times" {
+  on_machine(() => {
+    _ = timer("start eggs 7m --run bell")
+    _ = timer("start tea 3m --run bell")
+    reboot(1h)
+    expect run_command("list").stderr == """
+      timer: tea ended at 09:03:00, while the daemon was down
+      timer: eggs ended at 09:07:00, while the daemon was down
+
+      """
+
+    _ = timer("list")
+    expect shell_runs().map(run => Text(run.variables["TIMER_ENDED_AT"].first_bytes(19)))
+      == ["2027-03-01T09:03:00", "2027-03-01T09:07:00"]
+  })
+}
+
 test "a timer that ended during downtime is reported once, and its command runs once" {
   on_machine(() => {
     _ = timer("start tea 3m --run bell")

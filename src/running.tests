@@ -54,3 +54,22 @@ test "a command that the system can't start yet is tried again" {
     expect shell_runs().size == 1 and not daemon_is_running()
   })
 }
+
+test "a command that had to wait for room isn't run again by the next daemon" {
+  on_machine(() => {
+    _ = timer("start tea 1s --run bell")
+    Exec.spawn.answer_next(:failed(:busy))
+    wait(10s)
+    _ = timer("list")
+    expect shell_runs().size == 1
+  })
+}
+
+test "a command that can never start doesn't keep the daemon" {
+  on_machine(() => {
+    _ = timer("start tea 1s --run bell")
+    Exec.spawn.answer_next(:failed(each(:missing, :denied, :too_large, :invalid)))
+    wait(10s)
+    expect shell_runs().is_empty() and not daemon_is_running()
+  })
+}

@@ -91,3 +91,18 @@ test "a waiter that's interrupted leaves the timer running" {
     expect not daemon_is_running()
   })
 }
+
+test "a waiter that missed its ring with the daemon wakes, unless the timer has been forgotten" {
+  on_machine(() => {
+    _ = timer("start tea 10s")
+    waiter = start_command("wait tea")
+    wait(1s)
+    waiter.signal(:stop)
+    latest_daemon().signal(:kill)
+    wait(20s)
+    (order, exit_code) = each(("list", 0), ("snooze tea", 0), ("clear", 1), ("start tea 1s", 1))
+    expect run_command(order).stderr.contains("tea ended at 09:00:10")
+    waiter.signal(:cont)
+    expect waiter.wait_for_exit(100ms) == exit_code
+  })
+}
