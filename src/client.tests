@@ -47,3 +47,19 @@ test "a command that leaves without a request doesn't keep the daemon" {
     expect not daemon_is_running()
   })
 }
+
+test "a request is carried out once, however its bytes arrive and whatever follows them" {
+  on_machine(() => {
+    _ = timer("start tea 1m")
+    _ = timer("pause tea")
+    var link = greeted_link()
+    request = protocol.frame(bytes.encode(Request.order(:change("tea", :snooze(1m)))))
+    for piece in (request + request).chunks(each(1, 5, request.size, request.size * 2)) {
+      link.connection.add(piece)
+      wait(1ms)
+    }
+
+    expect link.next() is some(:done(_, _)) and link.next() is none
+    expect timer("list") == "tea  paused  2m left\n"
+  })
+}

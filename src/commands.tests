@@ -117,6 +117,13 @@ test "setting the clock moves an appointment, and no countdown or stopwatch" {
   })
 }
 
+test "a time of day is today's until the moment that it passes" {
+  on_machine(() => {
+    expect timer("at soon 09:00:01").ends_with("ends at 09:00:01\n")
+    expect timer("at gone 09:00:00").ends_with("ends at 2027-03-02 09:00:00\n")
+  })
+}
+
 test "an appointment is in the terminal's time zone, and has to be in the future" {
   on_machine(() => {
     expect timer("TZ=JST-9 at call 19:00").contains("1h left")

@@ -1,7 +1,9 @@
 // How the daemon starts and exits.
+import clock
+import io
 import tasks
-import server/scenarios { main_host, remove_file, run_command, start_command, wait }
-import ./machine { daemon_is_running, latest_daemon, on_machine, timer }
+import server/scenarios { main_host, run_command, start_command, wait }
+import ./machine { daemon_is_running, latest_daemon, on_machine, socket_file, timer }
 
 with scenarios
 
@@ -56,7 +58,8 @@ test "a socket that's removed comes back, with the same daemon" {
     _ = timer("start tea 10s")
     waiter = start_command("wait tea")
     wait(1s)
-    remove_file("/home/ann/.local/state/timer/socket")
+    io.remove(socket_file)
+    expect not io.exists(socket_file)
     expect timer("snooze tea 5s").contains("ends at 09:00:15")
     expect waiter.wait_for_exit(1m) == 0 and waiter.stdout() == "tea ended at 09:00:15\n"
   })
@@ -78,7 +81,9 @@ test "a daemon that's stopped is reported, and isn't replaced" {
     _ = timer("stopwatch run")
     daemon = latest_daemon()
     daemon.signal(:stop)
+    began = Clock.monotonic()
     result = run_command("cancel run")
+    expect 30s <= clock.since(began) < 31s
     expect result.exit_code == 3 and result.stderr.contains("isn't answering")
     daemon.signal(:cont)
     expect timer("list").starts_with("run  running")
