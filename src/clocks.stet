@@ -1,7 +1,7 @@
 // Makes the steady clock from the machine's time since boot, and carries it across reboots.
 import io
 import unix
-import ./dial { Now }
+import ./dial { Now, is_in_range }
 
 // `began` is what the steady clock read when the machine booted.
 pub data Boot { id: Text, began: Moment }
@@ -19,7 +19,13 @@ fn uptime() -> Duration { 1us * (Process.read_clock(:since_boot) / 1000) }
 
 pub fn Boot.first(sample: Sample) -> Boot { Boot { id: sample.boot_id, began: Moment.epoch() } }
 
-pub fn Boot.now(self) -> Now { Now { steady: @began + uptime(), wall: Clock.now() } }
+pub fn Boot.now(self) -> Now {
+  claim last Clock.now returned result.wall
+  claim last Process.read_clock(:since_boot) returned nanos
+    and result.steady == @began + 1us * (nanos / 1000)
+
+  Now { steady: @began + uptime(), wall: Clock.now() }
+}
 
 // The machine's present boot, given an earlier one and the last time that was recorded in it.
 pub fn Boot.carried_to(self, last_seen: Now, sample: Sample) -> Boot {
@@ -30,6 +36,15 @@ pub fn Boot.carried_to(self, last_seen: Now, sample: Sample) -> Boot {
 
   // A reboot never winds a timer back, even if the wall clock comes up wrong.
   claim if sample.boot_id != @id { result.began >= last_seen.steady }
+
+  // Timers gain just what the wall clock says has passed since then, or the uptime if that's more.
+  claim if sample.boot_id != @id
+      and last_seen.is_in_range()
+      and is_in_range(sample.wall - last_seen.wall)
+      and is_in_range(sample.uptime) {
+    result.began + sample.uptime - last_seen.steady
+      == max(sample.wall - last_seen.wall, sample.uptime)
+  }
 
   if sample.boot_id == @id { return self }
 
