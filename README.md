@@ -35,17 +35,36 @@ Timers go on while the daemon is down, or the machine is asleep or off. Your nex
 The socket, the saved timers and the log are in `$XDG_STATE_HOME/timer`, or else `~/.local/state/timer`.
 
 ## What's proved
-The proofs about time are for lengths and dates of up to a few thousand years.
-- The wall clock has no part in a countdown's remaining time or a stopwatch's reading, except to measure how long the machine was off. A new appointment's remaining time is the distance to it on that clock.
-- A pause keeps exactly the time that was left, a resume goes on from there, and a snooze adds exactly its length. No step of a paused timer ends.
-- A timer rings just when it's running and its time is up. Catching up late passes no step early, leaves none overdue and moves no later one.
-- An order leaves alone every unfinished timer that it doesn't name, and one that's refused changes nothing.
+The proofs about time are for lengths and dates of up to a few thousand years. They take the system's clocks, locks and files to work as they should.
+
+**Clocks**
+- The wall clock has no part in a countdown's remaining time or a stopwatch's reading, except to measure a reboot. A new appointment's remaining time is the distance to it on that clock.
+- A reboot adds what the wall clock says has passed since the last save, or the new uptime if that's more. Noticing a reboot, and saving again when the clock is set, are only tested.
+
+**Orders**
+- The daemon refuses an order just when the rules say so, or it can't be saved. A new timer is the one that was asked for, and runs from its beginning.
+- A pause keeps exactly the time that a countdown or a stopwatch had, a resume goes on from there, and a snooze adds exactly its length. No step of a paused timer ends.
+- An order leaves alone every timer that it doesn't name, except that `clear` forgets the ended ones. One that's refused changes none of the daemon's timers.
+- The daemon looks for timers whose time is up after a request arrives, and carries it out as of that same instant.
+
+**Endings**
+- When the daemon looks, a timer rings just if it's running and its time is up, and the ring has the right step, time and count. Looking late passes no step early, leaves none overdue and moves no later one. That it looks on time is only tested.
+- A ring is marked as missed just if it's found at the daemon's first look, or 5 seconds or more after its last. It's then kept until a command acknowledges it. Printing it is only tested.
+- Each ring of a timer that has a `--run` line queues that line, and no order takes it off the queue. Starting it, and trying again, are only tested.
+- A waiter for an unfinished timer gets no ring until a step ends, or with `--all` the last. After a ring, the daemon holds no waiter whose wait is over. What reaches the waiter, waking it at a cancel, and reconnecting are only tested.
+
+**Saving**
 - The daemon confirms a change only after saving it, and what's saved decodes to the same timers.
-- If a ring is marked as missed, it's kept until a command acknowledges it.
-- A reboot never winds a countdown back from the last save.
-- The daemon listens and loads the timers only after it has taken the lock, and unless it fails or is killed, it doesn't exit while a timer is unfinished.
+- After a ring or a failed save, it takes the file to be out of date until a save succeeds. That it then tries again, and what a command says about a failed save, are only tested.
+
+**The daemon**
+- It listens and loads the timers only after it has taken the lock. That racing commands end up with one daemon is only tested.
+- Unless it fails or is killed, it doesn't exit while a timer is unfinished, a command is connected, a line is queued or the file is out of date. That it does exit is only tested.
+
+## What's checked as it runs
+Every command checks that the folder is yours and closed to others, and both ends of each connection check that the other is the same user. It's proved that those checks compare what the system reports, and that the folder isn't opened, a caller greeted or a daemon's greeting accepted unless they pass. The tests fake the other user, and none runs as one.
 
 ## What's only tested
-Everything else: reading the clocks and the command line, passing each order to its timer, the text that's printed, waking waiters, running commands, noticing downtime, and starting the daemon. The tests run the real commands and daemon on a simulated machine, with races, kills, power cuts, a full disk and a clock that's set, and compare chains with a model that ticks. The scripts in test/ use real processes and signals, but never set the real clock, suspend or reboot.
+The jobs named above, and everything else: reading the command line, passing requests and answers over the socket, loading the saved timers, the text that's printed, and starting the daemon.
 
-That the folder is private is checked by every command, and that the other end of the socket is the same user is checked on every connection. No test runs as a second user.
+The tests run the real commands and daemon on a simulated machine, with races, kills, power cuts, a failing disk and a clock that's set. src/model.tests compares the whole program with a plain model, over generated commands, waits, kills and reboots, to the nearest 10 seconds. The scripts in test/ use real processes and signals, but never set the real clock, suspend or reboot.
