@@ -177,6 +177,10 @@ pub fn Board.settle_owed(edit self, settle: fn(Owed) -> Bool) -> Bool {
 }
 
 pub fn Board.ticket(self, name: Name, is_for_whole_chain: Bool) -> Ticket {
+  claim if succeeds {
+    @timers.get(name) is some(timer) and timer.ticket(is_for_whole_chain) returns result
+  }
+
   timer = @timers.get(name) else fail Refusal.no_such_timer
   timer.ticket(is_for_whole_chain)
 }

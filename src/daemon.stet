@@ -257,7 +257,12 @@ fn Daemon.carry_out(edit self, order: Order, now: Now) -> Message {
   }
 
   claim if result is not :done(_, _) { identical(@board, old @board) }
-  claim if result is :failed(_) { @saved_at is none }
+  claim match result {
+    :done(_, _) => Board.apply returned _
+    :refused(_) => Board.apply failed _
+    :failed(_) => store.save failed _ and @saved_at is none
+    else => false
+  }
 
   // The board that's kept, and the answer, are those that the order made.
   claim before Board.apply(board, applied, at) {
