@@ -92,17 +92,17 @@ test "a waiter that's interrupted leaves the timer running" {
   })
 }
 
-test "a waiter that missed its ring with the daemon wakes, unless the timer has been forgotten" {
+test "a waiter that missed its ring with the daemon gets it, whatever became of the timer" {
   on_machine(() => {
     _ = timer("start tea 10s")
-    waiter = start_command("wait tea")
+    waiter = start_command(each("wait tea", "wait tea --all"))
     wait(1s)
     waiter.signal(:stop)
     latest_daemon().signal(:kill)
     wait(20s)
-    (order, exit_code) = each(("list", 0), ("snooze tea", 0), ("clear", 1), ("start tea 1s", 1))
+    order = each("list", "clear", "cancel tea", "start tea 1s", "snooze tea")
     expect run_command(order).stderr.contains("tea ended at 09:00:10")
     waiter.signal(:cont)
-    expect waiter.wait_for_exit(100ms) == exit_code
+    expect waiter.wait_for_exit(100ms) == 0 and waiter.stdout() == "tea ended at 09:00:10\n"
   })
 }
