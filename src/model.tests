@@ -5,7 +5,7 @@
 // little ahead of it, and never by a whole tick.
 import time
 import server/scenarios { HostProcess, main_host, move_clock, run_command, start_command, wait }
-import ./machine { on_machine, reboot, shell_runs }
+import ./machine { latest_daemon, on_machine, reboot, shell_runs }
 
 with scenarios
 
@@ -214,7 +214,9 @@ fn World.compare(edit self) {
     )
   )
   expect heard.sorted() == @endings.sorted()
+}
 
+fn World.compare_waiters(self) {
   wait(50ms)
   for waiter in @waiters { expect waiter.process.exit_code() == waiter.exit_code }
 }
@@ -227,6 +229,29 @@ test "the whole program agrees with a plain model" (tea: Kind, egg: Kind, action
     for action in actions {
       world.act(action)
       world.compare()
+      world.compare_waiters()
     }
+  })
+}
+
+test "a waiter's answer is the same if it's cut off for a while" (tea: Kind, actions: Actions) {
+  on_machine(() => {
+    var world = World { wall: Clock.now() }
+    world.start(:tea, tea)
+    for is_for_all in [false, true] { world.wait_for(:tea, is_for_all) }
+    world.compare_waiters()
+
+    for waiter in world.waiters { waiter.process.signal(:stop) }
+    latest_daemon().signal(:kill)
+    world.compare()
+
+    // These two would kill the waiters, and leave nothing to compare.
+    for action in actions.filter(drawn => drawn is not :kill(_, _) | :reboot(_)) {
+      world.act(action)
+      world.compare()
+    }
+
+    for waiter in world.waiters { waiter.process.signal(:cont) }
+    world.compare_waiters()
   })
 }
