@@ -1,6 +1,7 @@
 // All of a user's timers. This is the daemon's whole state, and it uses no ports.
 import bytes { Bytes }
 import ./dial { Now }
+import ./recent { RecentRings }
 import ./timer { Change, Hook, Kind, Name, Refusal, Ring, Ticket, Timer }
 
 pub type Order =
@@ -19,6 +20,7 @@ pub type Board {
   pub readonly missed: List<Ring> = [],
   // The rings whose hooks haven't been started yet.
   pub readonly owed: List<Owed> = [],
+  recent: RecentRings = RecentRings.new(),
 }
 
 pub data Owed { ring: Ring, is_missed: Bool }
@@ -77,6 +79,9 @@ pub fn Board.apply(edit self, order: Order, now: Now) -> List<Timer> {
 
   // No order stops a command that's due from being run, not even a cancel.
   claim @owed == old @owed
+
+  // Nor does one take a ring from a waiter that hasn't had it yet.
+  claim @recent == old @recent
 
   match order {
     :start(name, kind, hook) => {
@@ -153,6 +158,7 @@ pub fn Board.advance(edit self, now: Now, is_after_downtime: Bool = false) -> Li
   }
 
   rings.sort_by(ring => ring.ending.at)
+  if not rings.is_empty() { @recent.add(rings, now) }
   if is_after_downtime { @missed.extend(rings) }
   @owed.append(rings
     .filter(ring => ring.timer.hook is not none)
@@ -187,11 +193,15 @@ pub fn Board.ticket(self, name: Name, is_for_whole_chain: Bool) -> Ticket {
 
 // Returns none while the ticket's holder has to go on waiting.
 pub fn Board.ring_for(self, ticket: Ticket) -> Ring? {
-  claim if @timers.get(ticket.name) is some(timer) and timer.serial == ticket.serial {
+  claim if @recent.ring_for(ticket) is some(ring) {
+    succeeds and result == ring
+  } else if @timers.get(ticket.name) is some(timer) and timer.serial == ticket.serial {
     succeeds and result == timer.ring_for(ticket)
   } else {
     fails
   }
+
+  if @recent.ring_for(ticket) is some(ring) { return ring }
 
   timer = @timers.get(ticket.name) else fail Refusal.canceled
   if timer.serial != ticket.serial { fail Refusal.canceled }

@@ -75,6 +75,18 @@ test "a ticket is for one timer, and not for the next of its name" {
   expect board.ring_for(ticket) fails Refusal.canceled
 }
 
+test "a forgotten timer's ring is kept for 10 minutes from when it was found" {
+  var board = breakfast()
+  ticket = board.ticket("tea", false)
+  _ = board.advance(after(1h))
+  _ = board.apply(:start("tea", :countdown(Plan.once(1m)), none), after(1h))
+
+  later = each(10m, 10m + 1s)
+  expect board.advance(after(1h + later, skew: each(0s, -2h, 2h))).size == 1
+  expect (board.ring_for(ticket) catch _ { none })?.ending.at
+    == if later == 10m { after(3m).wall } else { none }
+}
+
 test "a hook that can't be started stays owed, and holds up no other" {
   var board = Board.new()
   bell = Hook { line: "bell", folder: "/", variables: [] }
