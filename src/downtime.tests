@@ -35,6 +35,16 @@ test "the time that the machine is off counts, and an earlier change of the cloc
   })
 }
 
+test "a clock that comes up slow after a reboot doesn't take back the time before it" {
+  on_machine(() => {
+    _ = timer("start roast 30m")
+    wait(20m + 500ms)
+    reboot(1m)
+    move_clock(-2h)
+    expect timer("list").contains("running  10m left")
+  })
+}
+
 test "an ended timer can be snoozed after the daemon has exited" {
   on_machine(() => {
     _ = timer("start tea 1s")
