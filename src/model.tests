@@ -255,3 +255,30 @@ test "a waiter's answer is the same if it's cut off for a while" (tea: Kind, act
     world.compare_waiters()
   })
 }
+
+// Lengths are drawn in spans, so that even a short run ends between two of the daemon's saves.
+const span = 70s
+
+type Spans = Int where 0 <= it <= 6
+
+test "no clock makes a reboot take back over a minute" (ran: Spans, off: Spans, slow: Spans) {
+  on_machine(() => {
+    _ = command("at tea 09:00:01", true)
+    wait(2s)
+    _ = command(each("snooze tea 1h", "start tea 1h 1h --forever", "stopwatch tea"), true)
+    wait(span * ran)
+    before = time_left()
+
+    reboot(span * off)
+    move_clock(-span * slow)
+    expect -1m <= before - time_left() <= span * off + 1s  // A reading is rounded to a second.
+  })
+}
+
+// What the only timer has left, which for a stopwatch goes down from 0.
+fn time_left() -> Duration {
+  listed = run_command("list").stdout
+  [_, "running", length, unit, ..] = listed.words().list() else panic("a timer is running")
+  shown = time.parse_duration(length) else panic("it's a length")
+  if unit == "left" { shown } else { -shown }
+}
