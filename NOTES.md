@@ -4,7 +4,7 @@
 - **What does a snooze do in the middle of a chain?** It puts off the end of the step that's running, and all that follows. It doesn't go back to the step that has just ended.
 - **Does a paused timer "remain to be timed"?** It's taken to, so it keeps the daemon running, as a stopwatch does.
 - **Can an appointment be paused?** The spec says that a paused timer keeps its remaining time, so it can, and it's then late by as long as the pause lasted.
-- **How long does a countdown last across a reboot?** Only the wall clock runs while the machine is off, so it measures that gap, from the last time that a daemon ran before the reboot to the first after it. Setting it during the gap is the one way that it can change a countdown.
+- **How long does a countdown last across a reboot?** Only the wall clock runs while the machine is off, so it measures that gap, from the last save before the reboot to the first daemon after it. While a countdown or a stopwatch is running, the daemon saves once a minute. Setting it during the gap is the one way that it can change a countdown.
 
 ## Rules that must always hold
 1. Setting the clock moves my appointments, and never makes a countdown or a stopwatch gain or lose time.

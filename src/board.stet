@@ -222,3 +222,5 @@ pub fn Board.has_anything_to_time(self) -> Bool {
 
   @timers.any((_, timer) => not timer.is_finished())
 }
+
+pub fn Board.is_counting(self) -> Bool { @timers.any((_, timer) => timer.is_counting()) }

@@ -34,7 +34,7 @@ pub fn Boot.carried_to(self, last_seen: Now, sample: Sample) -> Boot {
   // If only the daemon was down, the wall clock has no say.
   claim if sample.boot_id == @id { result == self }
 
-  // A reboot never winds a timer back, even if the wall clock comes up wrong.
+  // A reboot never winds a timer back past that time, even if the wall clock comes up wrong.
   claim if sample.boot_id != @id { result.began >= last_seen.steady }
 
   // Timers gain just what the wall clock says has passed since then, or the uptime if that's more.

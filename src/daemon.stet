@@ -23,6 +23,10 @@ const longest_sleep = 1s
 // asleep, and that counts as downtime.
 const longest_gap = 5s
 
+// If the wall clock comes up slow after a reboot, timers lose the time since the last save. So
+// there's one every minute while any is counting, which may have to wait for a sleep to end.
+const save_interval = 1m - longest_sleep
+
 // How long the daemon stays with nothing to do, so that the command that started it can connect.
 const linger = 2s
 
@@ -171,10 +175,16 @@ fn Daemon.wake_or_hold(edit self, caller: CallerId, ticket: Ticket, now: Now) {
   if rang is some(ring) { @answer(caller, :rang(ring, now)) } else { @waiters[caller] = ticket }
 }
 
-// The file's record of the wall clock measures a reboot, so it goes stale when that clock is set.
+// The file's record of both clocks measures a reboot, so it can go stale though no timer changes.
+fn Daemon.is_file_stale(self, now: Now) -> Bool {
+  at = @saved_at else return true
+  clocks.was_set_between(at, now)
+    or (now.steady - at.steady >= save_interval and @board.is_counting())
+}
+
 // Timers go on ending while the disk fails, and this tries again each time.
 fn Daemon.save_if_stale(edit self, now: Now) {
-  if @saved_at is some(at) and not clocks.was_set_between(at, now) { return }
+  if not @is_file_stale(now) { return }
 
   @save(@board, now) catch e {
     if not @is_disk_failing { Log.line("timer: the timers couldn't be saved: {e}") }

@@ -38,10 +38,10 @@ test "the time that the machine is off counts, and an earlier change of the cloc
 test "a clock that comes up slow after a reboot doesn't take back the time before it" {
   on_machine(() => {
     _ = timer("start roast 30m")
-    wait(20m + 500ms)
+    wait(20m)
     reboot(1m)
     move_clock(-2h)
-    expect timer("list").contains("running  10m left")
+    expect timer("list").contains("running  10m")  // And the seconds since the last save.
   })
 }
 

@@ -97,6 +97,11 @@ fn Timer.dial(self) -> Dial {
 
 pub fn Timer.is_paused(self) -> Bool { @dial().is_paused() }
 
+// Whether it's running on the steady clock.
+pub fn Timer.is_counting(self) -> Bool {
+  @dial().clock is :steady and not @is_paused() and not @is_finished()
+}
+
 // The time until it next ends, if it will.
 pub fn Timer.due_in(self, now: Now) -> Duration? {
   claim (result is some(left) and left <= 0s) == @is_due(now)
