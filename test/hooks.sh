@@ -18,7 +18,7 @@ eventually() {
 }
 
 # A command gets the folder and the display of its own terminal, and nothing of the daemon's.
-DISPLAY=:1 TMUX=first SECRET=first timer stopwatch keeper
+(umask 002 && DISPLAY=:1 TMUX=first SECRET=first timer stopwatch keeper)
 mkdir 'a kitchen'
 cd 'a kitchen'
 DISPLAY=:2 SECRET=second timer start '$(touch hacked)' 100ms \
@@ -27,6 +27,11 @@ eventually test -s seen
 test "$(cat seen)" = '$(touch hacked) :2 none none'
 test ! -e hacked
 cd "$top"
+
+# A file that a command makes is as private as its own terminal would have made it.
+(umask 077 && timer start diary 100ms --run 'echo secret > diary')
+eventually test -s diary
+test "$(stat -c %a diary)" = 600
 
 # A command can use the daemon that runs it.
 timer start nag 100ms --run "'$PROGRAM' snooze \"\$TIMER_NAME\" 1h && touch snoozed"
