@@ -33,6 +33,14 @@ cd "$top"
 eventually test -s diary
 test "$(stat -c %a diary)" = 600
 
+# Whichever bits differ from the daemon's, a command has its own terminal's umask.
+for mask in 000 001 002 004 010 020 040 100 200 400 777; do
+  : > "mask$mask"
+  expected=$(umask $mask && timer start "$mask" 1ms --run "umask > mask$mask" > /dev/null && umask)
+  eventually test -s "mask$mask"
+  echo "$expected" | diff - "mask$mask"
+done
+
 # A command can use the daemon that runs it.
 timer start nag 100ms --run "'$PROGRAM' snooze \"\$TIMER_NAME\" 1h && touch snoozed"
 eventually test -e snoozed
