@@ -3,6 +3,7 @@ import exec
 import io
 import system
 import time
+import unix
 import ./timer { Hook, Name, Ring }
 
 // The daemon has the variables of whichever terminal happened to start it, so a hook is given these
@@ -14,7 +15,7 @@ const kept_variables: [Str] = [
 ]
 
 // If the folder has gone, the line isn't run somewhere else, where it could do harm.
-const launcher = `cd -- "$1" && exec /bin/sh -c -- "$2"`
+const launcher = `cd -- "$1" && umask "$2" && exec /bin/sh -c -- "$3"`
 
 // A hook that runs `line` as if it were typed where this process was started.
 pub fn from_here(line: Str) -> Hook {
@@ -22,7 +23,15 @@ pub fn from_here(line: Str) -> Hook {
     line,
     folder: io.real_path("."),
     variables: kept_variables.filter_map(name => (Text(name), "{try Env.get_any(name)}")),
+    umask: own_umask(),
   }
+}
+
+// The system call that tells the umask also sets it.
+fn own_umask() -> Int {
+  mask = ProcessControl.umask(0o777)
+  _ = ProcessControl.umask(mask)
+  mask
 }
 
 // Whether this process was started by a hook, whose output may be going to nobody.
@@ -48,7 +57,8 @@ pub fn Hooks.start(edit self, ring: Ring, is_missed: Bool) -> Bool {
     }),
   }
 
-  command = exec.any_program("/bin/sh", ["-c", launcher, "timer", hook.folder, hook.line])
+  umask = hook.umask.to_radix(8, 3)
+  command = exec.any_program("/bin/sh", ["-c", launcher, "timer", hook.folder, umask, hook.line])
   match exec.start_detached(command, options) {
     :started(child) => @running.push((name, child))
     :not_runnable => Log.line("timer: the command for {name} can't be run")

@@ -13,8 +13,13 @@ pub fn is_name(text: Str) -> Bool {
 // What to start.
 pub type Kind = countdown(Plan) | appointment(Moment) | stopwatch
 
-// A shell line to run at each ending, with the folder and the variables to run it in.
-pub data Hook { line: Text, folder: Text, variables: List<(Text, Text)> }
+// A shell line to run at each ending, with the folder, variables and umask of its terminal.
+pub data Hook {
+  line: Text,
+  folder: Text,
+  variables: List<(Text, Text)>,
+  umask: Int = 0o077,  // A hook that was saved without one keeps its files private.
+}
 
 pub type Change = pause | resume | snooze(Length)
 
