@@ -86,6 +86,10 @@ def downtime_is_reported():
     timer("start", "toast", "2s")
     kill_daemon()
     time.sleep(2)
+
+    # A command that can't print the report leaves it for the next.
+    with open("/dev/full", "w") as full:
+        subprocess.run([PROGRAM, "list"], stdout=subprocess.DEVNULL, stderr=full, check=True)
     assert "while the daemon was down" in finish(begin("list"))[1]
     assert finish(begin("list"))[1] == ""
 
