@@ -1,4 +1,5 @@
 // What's left after the daemon is killed, the power is cut or the disk fails.
+import unix
 import server/scenarios {
   CommandResult, main_host, move_clock, read_file, run_command, set_disk_fault, wait, write_file,
 }
@@ -231,5 +232,25 @@ test "whatever fails, a missed timer is reported and its command runs" {
     reboot(1s)
     expect (first.stderr + run_command("list").stderr).contains("tea ended")
     expect not shell_runs().is_empty()
+  })
+}
+
+test "whichever reports can't be printed, the next command prints just those" {
+  on_machine(() => {
+    names: List<Text> = ["tea", "eggs", "toast"]
+    for name in names { _ = timer("start {name} 3s") }
+    reboot(10s)
+
+    var unprinted = List<Text>()
+    for name in names {
+      outcome: Stderr.write = each(:done, :failed(:full), :failed(:closed))
+      Stderr.write.answer_next(outcome)
+      if outcome is not :done { unprinted.push("timer: {name}") }
+    }
+
+    expect run_command("list").exit_code == 0
+    expect run_command("list").stderr.lines().map(line => Text(line.cut_text(" ended").0))
+      == unprinted
+    _ = timer("list")
   })
 }
