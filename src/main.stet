@@ -3,6 +3,7 @@ import cli
 import error
 import io
 import system
+import unix
 import zone
 import ./arguments
 import ./board { Order }
@@ -107,8 +108,8 @@ fn send_order(order: Order) -> u8 { send(:order(order)) }
 fn send(request: Request) -> u8 {
   local_zone = zone.local(system.time_zone())
   answer = client.call(Home.open(), request, (ring, now) => {
-    Log.line("timer: {system.unquoted_line(Display { now, zone: local_zone }.missed(ring))}")
-    not hook.is_inside_one()
+    line = "timer: {Display { now, zone: local_zone }.missed(ring)}\n"
+    Stderr.write(line) is :done and not hook.is_inside_one()
   })
 
   output = match answer {
