@@ -3,7 +3,7 @@ import clock
 import io
 import tasks
 import server/scenarios { main_host, run_command, start_command, wait }
-import ./machine { daemon_is_running, latest_daemon, on_machine, socket_file, timer }
+import ./machine { daemon_is_running, latest_daemon, on_machine, shell_runs, socket_file, timer }
 
 with scenarios
 
@@ -95,5 +95,15 @@ test "a command tries again if the socket is replaced just as it connects" {
     _ = timer("stopwatch run")
     Net.connect.answer_next(:denied)
     expect timer("list").starts_with("run  running")
+  })
+}
+
+test "a timer rings though its socket is removed and can't be made again at first" {
+  on_machine(() => {
+    _ = timer("start tea 10s --run bell")
+    io.remove(socket_file)
+    for _ in 0..3 { Net.listen.answer_next(:failed(:denied)) }
+    wait(10.1s)
+    expect shell_runs().size == 1 and io.exists(socket_file)
   })
 }

@@ -115,6 +115,17 @@ def large_loads_are_served():
         assert finish(waiter)[0].startswith("crowd ended at")
 
 
+def a_daemon_that_runs_out_of_files_stays():
+    kill_daemon()
+    subprocess.run(["sh", "-c", 'ulimit -n 64 && "$0" start queue 1h', PROGRAM], check=True)
+    pid = daemon_pid()
+    silent = [connect() for _ in range(80)]
+    time.sleep(1.5)
+    for connection in silent:
+        connection.close()
+    assert "running" in timer("list", "queue") and daemon_pid() == pid
+
+
 def a_removed_socket_comes_back():
     pid = daemon_pid()
     os.remove(f"{FOLDER}/socket")
@@ -135,6 +146,7 @@ try:
     downtime_is_reported()
     bad_callers_hold_nobody_up()
     large_loads_are_served()
+    a_daemon_that_runs_out_of_files_stays()
     a_removed_socket_comes_back()
     a_daemon_whose_folder_is_removed_gives_way()
 finally:
