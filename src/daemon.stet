@@ -2,6 +2,7 @@
 import bytes
 import clock
 import conns { Conns }
+import file_details
 import net
 import system
 import tasks
@@ -87,6 +88,13 @@ fn Daemon.serve(edit self, edit post: Post) {
       and @connections.is_empty()
       and @board.owed.is_empty()
       and @saved_at is not none
+  }
+
+  // The only trouble that makes it give up is seeing that its folder has gone or been replaced.
+  claim if fails {
+    last file_details.metadata_of(_) returned locked
+      and last file_details.metadata(_, _) returned found
+      and not (found is some(folder) and folder.is_same_file(locked))
   }
 
   var last_needed = Clock.monotonic()
