@@ -125,6 +125,17 @@ def a_daemon_that_runs_out_of_files_stays():
         connection.close()
     assert "running" in timer("list", "queue") and daemon_pid() == pid
 
+    # Waiters can't take so many of its files that nobody could cancel their timer.
+    waiters = [begin("wait", "queue") for _ in range(80)]
+    deadline = time.monotonic() + 20
+    while sum(waiter.poll() is None for waiter in waiters) > 32:
+        assert time.monotonic() < deadline, "too many waiters were kept"
+        time.sleep(0.02)
+    timer("cancel", "queue")
+    errors = [waiter.communicate(timeout=60)[1] for waiter in waiters]
+    assert errors.count("timer: it was canceled\n") == 32, errors
+    assert sum("too many commands are waiting" in error for error in errors) == 48, errors
+
 
 def a_removed_socket_comes_back():
     pid = daemon_pid()
