@@ -29,6 +29,7 @@
 - A line isn't run if its folder has gone. If the system has no room for a process, the daemon stays and tries again. It never waits for a line to finish, or stops one.
 - A command that a timer's line runs prints the missed timers, but leaves them for the next command too. So does one whose standard error can't be written.
 - A waiter whose daemon is killed starts another. It gets a ring that it missed meanwhile, even if the timer has since been snoozed, replaced or forgotten. Any other command is sent only once, and says so if it can't tell whether it was carried out.
+- Waiters may have half of the files that the daemon can open. Any more exit with 3.
 - A command gives up on a daemon that hasn't answered for 30 seconds.
 - The daemon exits 2 seconds after it was last needed. While the disk is failing it refuses changes, but timers still end, and it stays until it has saved them.
 - If the disk fails after a change has replaced the file, the daemon undoes the change, and writes the file again as soon as it can. The command exits with 3, and says that a crash before then may bring the change back.

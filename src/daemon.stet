@@ -6,6 +6,7 @@ import file_details
 import net
 import system
 import tasks
+import unix
 import ./board { Board, Order }
 import ./clocks { Boot }
 import ./dial { Now }
@@ -256,6 +257,8 @@ fn Daemon.receive(edit self, caller: CallerId, chunk: [u8]) {
       @answer(caller, @carry_out(order, now))
       if order is :cancel(_) { @wake_waiters(now) }
     }
+    some(:wait(_, _) | :keep_waiting(_)) if @waiters.size >= max_waiters() =>
+      @answer(caller, :failed("too many commands are waiting, for the daemon's ulimit -n"))
     some(:wait(name, is_for_whole_chain)) => {
       ticket = @board.ticket(name, is_for_whole_chain) catch refusal {
         return @answer(caller, :refused(refusal))
@@ -267,6 +270,12 @@ fn Daemon.receive(edit self, caller: CallerId, chunk: [u8]) {
     some(:keep_waiting(ticket)) => @wake_or_hold(caller, ticket, now)
     none => @answer(caller, :failed("the daemon didn't understand, and may be another version"))
   }
+}
+
+// Each waiter holds one of the daemon's open files. Half are kept for orders, saves and hooks.
+fn max_waiters() -> Int {
+  :ok(limit, _) = Process.resource_limit(:files) else panic("Linux always tells this limit")
+  limit / 2
 }
 
 fn Daemon.carry_out(edit self, order: Order, now: Now) -> Message {
