@@ -106,3 +106,23 @@ test "a waiter that missed its ring with the daemon gets it, whatever became of 
     expect waiter.wait_for_exit(100ms) == 0 and waiter.stdout() == "tea ended at 09:00:10\n"
   })
 }
+
+test "a waiter outlasts a daemon that dies as they talk" {
+  on_machine(() => {
+    _ = timer("start tea 10s")
+    daemon = latest_daemon()
+    daemon.signal(:stop)
+    waiter = start_command("wait tea")
+
+    // They run by turns, so the waiter connects and is greeted.
+    for process in [waiter, daemon] {
+      process.signal(:cont)
+      wait(100ms)
+      process.signal(:stop)
+    }
+
+    daemon.signal(:kill)
+    waiter.signal(:cont)
+    expect waiter.wait_for_exit(10s) == 0 and waiter.stdout() == "tea ended at 09:00:10\n"
+  })
+}
