@@ -107,15 +107,15 @@ test "a waiter that missed its ring with the daemon gets it, whatever became of 
   })
 }
 
-test "a waiter outlasts a daemon that dies as they talk" {
+test "a waiter outlasts a daemon that dies at any point as they talk" {
   on_machine(() => {
     _ = timer("start tea 10s")
     daemon = latest_daemon()
     daemon.signal(:stop)
     waiter = start_command("wait tea")
 
-    // They run by turns, so the waiter connects and is greeted.
-    for process in [waiter, daemon] {
+    // They run by turns, so the waiter connects, is greeted, asks and gets its ticket.
+    for process in [waiter, daemon, waiter, daemon, waiter].first_items(each(1..=5)) {
       process.signal(:cont)
       wait(100ms)
       process.signal(:stop)
