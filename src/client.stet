@@ -22,12 +22,11 @@ type Link { connection: net.Conn, received: List<u8> = [] }
 // A link to a daemon, and what that said in its greeting.
 type Greeted { link: Link, missed: List<Ring>, now: Now }
 
-// Sends a request once, and returns the last answer to it. Before that, `report` is given each ring
-// that was missed. It returns whether anyone has seen it, or else the next command gets it too.
+// Sends a request, and returns the last answer to it. Before that, `report` is given each ring that
+// was missed. It returns whether anyone has seen it, or else the next command gets it too.
 pub fn call(home: Home, request: Request, report: fn(Ring, Now) -> Bool) -> Message {
   var link = connect_and_report(home, report)
-  answer = tasks.limit_waits(patience, () => link.ask(request))
-    else fail error.other("the daemon didn't answer, so this may or may not have been done")
+  answer = first_answer(home, edit link, request, report)
   :waiting(ticket) = answer else return answer
 
   // A waiter whose daemon dies starts another, so it still wakes on time.
@@ -36,6 +35,25 @@ pub fn call(home: Home, request: Request, report: fn(Ring, Now) -> Bool) -> Mess
     if outcome is some(message) { return message }
     link = connect_and_report(home, report)
     outcome = link.ask(:keep_waiting(ticket))
+  }
+}
+
+// An order is sent only once. A wait changes nothing, so it's sent again if its daemon dies.
+fn first_answer(
+  home: Home,
+  edit link: Link,
+  request: Request,
+  report: fn(Ring, Now) -> Bool,
+) -> Message {
+  began = Clock.monotonic()
+  loop {
+    if tasks.limit_waits(patience, () => link.ask(request)) is some(answer) { return answer }
+    if request is :order(_) {
+      fail error.other("the daemon didn't answer, so this may or may not have been done")
+    }
+
+    if clock.since(began) >= patience { fail error.other("the daemon didn't answer") }
+    link = connect_and_report(home, report)
   }
 }
 

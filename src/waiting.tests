@@ -1,5 +1,7 @@
 // Commands that wait for a timer to end.
-import server/scenarios { CommandResult, main_host, move_clock, run_command, start_command, wait }
+import server/scenarios {
+  CommandResult, HostProcess, main_host, move_clock, run_command, start_command, wait,
+}
 import ./machine { daemon_is_running, latest_daemon, on_machine, refusal, timer }
 
 with scenarios
@@ -107,22 +109,37 @@ test "a waiter that missed its ring with the daemon gets it, whatever became of 
   })
 }
 
+// Starts a command, and kills its daemon after this many turns of their exchange.
+fn start_as_the_daemon_dies(arguments: Str, turns: Size) -> HostProcess {
+  daemon = latest_daemon()
+  daemon.signal(:stop)
+  command = start_command(arguments)
+
+  // They run by turns, so the command connects, is greeted, asks and is answered.
+  for process in [command, daemon, command, daemon, command].first_items(turns) {
+    process.signal(:cont)
+    wait(100ms)
+    process.signal(:stop)
+  }
+
+  daemon.signal(:kill)
+  command.signal(:cont)
+  command
+}
+
 test "a waiter outlasts a daemon that dies at any point as they talk" {
   on_machine(() => {
     _ = timer("start tea 10s")
-    daemon = latest_daemon()
-    daemon.signal(:stop)
-    waiter = start_command("wait tea")
-
-    // They run by turns, so the waiter connects, is greeted, asks and gets its ticket.
-    for process in [waiter, daemon, waiter, daemon, waiter].first_items(each(1..=5)) {
-      process.signal(:cont)
-      wait(100ms)
-      process.signal(:stop)
-    }
-
-    daemon.signal(:kill)
-    waiter.signal(:cont)
+    waiter = start_as_the_daemon_dies("wait tea", each(1..=5))
     expect waiter.wait_for_exit(10s) == 0 and waiter.stdout() == "tea ended at 09:00:10\n"
+  })
+}
+
+test "an order, unlike a wait, isn't sent again" {
+  on_machine(() => {
+    _ = timer("start tea 1m")
+    _ = timer("pause tea")
+    expect start_as_the_daemon_dies("snooze tea 1m", each(2, 3)).wait_for_exit(1s) == 3
+    expect timer("list") == "tea  paused  1m left\n"
   })
 }
