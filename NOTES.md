@@ -4,7 +4,11 @@
 - **What does a snooze do in the middle of a chain?** It puts off the end of the step that's running, and all that follows. It doesn't go back to the step that has just ended.
 - **Does a paused timer "remain to be timed"?** It's taken to, so it keeps the daemon running, as a stopwatch does.
 - **Can an appointment be paused?** The spec says that a paused timer keeps its remaining time, so it can, and it's then late by as long as the pause lasted.
-- **How long does a countdown last across a reboot?** Only the wall clock runs while the machine is off, so it measures that gap, from the last save before the reboot to the first daemon after it. While a countdown or a stopwatch is running, the daemon saves once a minute. Setting it during the gap is the one way that it can change a countdown.
+- **How long does a countdown last across a reboot?** Only the wall clock runs while the machine is off, so it measures that gap, from the last save before the reboot to the first daemon after it. While a countdown or a stopwatch is running, the daemon saves once a minute. Setting the clock during the gap is the one way that it can change a countdown. If it comes up slow, the countdown loses the time off and up to a minute more, and if it comes up fast, the countdown ends early. Putting the clock right afterwards doesn't undo that. The alternative is to hold countdowns while the machine is off.
+- **How long may a waiter be out of touch?** A ring is kept for it for at least 10 minutes, even after a `clear`. One that's stopped for longer, while its daemon dies and its timer rings and is forgotten, may be told that it was canceled. Keeping rings longer makes every save larger.
+- **Should the daemon drop the niceness and ulimits of the command that started it?** It keeps them, and passes them on to every timer's line. A process can't undo all of them, so the alternative is to have systemd start the daemon.
+- **Should the state file have a checksum?** It has none, so damage that leaves it readable, such as one changed bit in a length, goes unnoticed.
+- **Should `at` take 9:30?** It's refused, and has to be written 09:30.
 
 ## Rules that must always hold
 1. Setting the clock moves my appointments, and never makes a countdown or a stopwatch gain or lose time.
@@ -33,5 +37,5 @@
 - A command gives up on a daemon that hasn't answered for 30 seconds.
 - The daemon exits 2 seconds after it was last needed. While the disk is failing it refuses changes, but timers still end, and it stays until it has saved them.
 - If the disk fails after a change has replaced the file, the daemon undoes the change, and writes the file again as soon as it can. The command exits with 3, and says that a crash before then may bring the change back.
-- A damaged state file stops the daemon from starting, and is left as it is. Removing the whole folder ends the daemon and forgets every timer.
+- A state file that can't be decoded, which includes one from a later version, is called damaged. It stops the daemon from starting, and is left as it is. Removing the whole folder ends the daemon and forgets every timer.
 - The folder has to be an absolute path that's closed to other users. Terminals with different folders have different daemons, and machines that share a home each need their own `XDG_STATE_HOME`.

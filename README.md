@@ -20,7 +20,7 @@ Build it with `stet build -o timer`, and put `timer` on your PATH.
 `wait` on a chain returns at the end of the current step, or with `--all` at the end of the last. Commands exit with 1 if they're refused or the timer that they wait for is canceled, 2 for a mistake in the command line, and 3 for any other trouble.
 
 ## When a timer ends
-Its `--run` line is given to `/bin/sh` in the folder where you started the timer. Its output goes to the log. It gets that terminal's basic variables, such as PATH and DISPLAY (src/hook.stet lists them), and these:
+Its `--run` line is given to `/bin/sh` in the folder where you started the timer. Its output goes to the log. It gets that terminal's umask, its basic variables, such as PATH and DISPLAY (src/hook.stet lists them), and these:
 
 | Variable | Value |
 |-|-|
@@ -39,7 +39,7 @@ The proofs about time are for lengths and dates of up to a few thousand years. T
 
 **Clocks**
 - The wall clock has no part in a countdown's remaining time or a stopwatch's reading, except to measure a reboot. A new appointment's remaining time is the distance to it on that clock.
-- A reboot adds what the wall clock says has passed since the last save, or the new uptime if that's more. Noticing a reboot, and saving again when the clock is set, are only tested.
+- A reboot adds what the wall clock says has passed since the last save, or the new uptime if that's more. Noticing a reboot, and saving again each minute and when the clock is set, are only tested.
 
 **Orders**
 - The daemon refuses an order just when the rules say so, or it can't be saved. A new timer is the one that was asked for, and runs from its beginning.
@@ -51,7 +51,8 @@ The proofs about time are for lengths and dates of up to a few thousand years. T
 - When the daemon looks, a timer rings just if it's running and its time is up, and the ring has the right step, time and count. Looking late passes no step early, leaves none overdue and moves no later one. That it looks on time is only tested.
 - A ring is marked as missed just if it's found at the daemon's first look, or 5 seconds or more after its last. It's then kept until a command acknowledges it. Printing it is only tested.
 - Each ring of a timer that has a `--run` line queues that line, and no order takes it off the queue. Starting it, and trying again, are only tested.
-- A waiter for an unfinished timer gets no ring until a step ends, or with `--all` the last. After a ring, the daemon holds no waiter whose wait is over. What reaches the waiter, waking it at a cancel, and reconnecting are only tested.
+- An unfinished timer has no ring for a waiter until a step ends, or with `--all` the last. After a ring, the daemon holds no waiter whose wait is over. Accepting a waiter, what reaches it and waking it at a cancel are only tested.
+- No order changes the rings that are kept for waiters whose daemon has died. Keeping the right ones, giving them only to those waiters, and reconnecting are only tested.
 
 **Saving**
 - The daemon confirms a change only after saving it, and what's saved decodes to the same timers.
@@ -59,7 +60,7 @@ The proofs about time are for lengths and dates of up to a few thousand years. T
 
 **The daemon**
 - It listens and loads the timers only after it has taken the lock. That racing commands end up with one daemon is only tested.
-- Unless it fails or is killed, it doesn't exit while a timer is unfinished, a command is connected, a line is queued or the file is out of date. That it does exit is only tested.
+- Once it has started, it doesn't exit while a timer is unfinished, a command is connected, a line is queued or the file is out of date, unless it crashes, is killed or finds its folder gone or replaced. That it does exit is only tested.
 
 ## What's checked as it runs
 Every command checks that the folder is yours and closed to others, and both ends of each connection check that the other is the same user. It's proved that those checks compare what the system reports, and that the folder isn't opened, a caller greeted or a daemon's greeting accepted unless they pass. The tests fake the other user, and none runs as one.
