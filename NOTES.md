@@ -1,15 +1,5 @@
 # Notes
 
-## Open questions
-- **What does a snooze do in the middle of a chain?** It puts off the end of the step that's running, and all that follows. It doesn't go back to the step that has just ended.
-- **Does a paused timer "remain to be timed"?** It's taken to, so it keeps the daemon running, as a stopwatch does.
-- **Can an appointment be paused?** The spec says that a paused timer keeps its remaining time, so it can, and it's then late by as long as the pause lasted.
-- **How long does a countdown last across a reboot?** Only the wall clock runs while the machine is off, so it measures that gap, from the last save before the reboot to the first daemon after it. While a countdown or a stopwatch is running, the daemon saves once a minute. Setting the clock during the gap is the one way that it can change a countdown. If it comes up slow, the countdown loses the time off and up to a minute more, and if it comes up fast, the countdown ends early. Putting the clock right afterwards doesn't undo that. The alternative is to hold countdowns while the machine is off.
-- **How long may a waiter be out of touch?** A ring is kept for it for at least 10 minutes, even after a `clear`. One that's stopped for longer, while its daemon dies and its timer rings and is forgotten, may be told that it was canceled. Keeping rings longer makes every save larger.
-- **Should the daemon drop the niceness and ulimits of the command that started it?** It keeps them, and passes them on to every timer's line. A process can't undo all of them, so the alternative is to have systemd start the daemon.
-- **Should the state file have a checksum?** It has none, so damage that leaves it readable, such as one changed bit in a length, goes unnoticed.
-- **Should `at` take 9:30?** It's refused, and has to be written 09:30.
-
 ## Rules that must always hold
 1. Setting the clock moves my appointments, and never makes a countdown or a stopwatch gain or lose time.
 2. A paused timer keeps exactly the time that it had, and nothing in its chain ends until I resume it.
@@ -18,24 +8,34 @@
 5. Once a command has said that it's done, no crash undoes it, and a command that's refused changes nothing.
 6. All my terminals use the same daemon, even if they start it at the same moment, and no other user can.
 7. The daemon exits when nothing remains to be timed, and never before.
+8. An appointment is for the same moment whether I write its hour as 9 or as 09.
+9. Doing what the upgrade message says loses no timer, and none of a paused timer's time.
+10. However many waiters come back at once, my other commands still work and my timers still ring.
 
 ## Other rules
 - A name can't be blank or have control characters. It can be used again once its timer has ended or been canceled.
 - An ended timer stays listed until it's cleared, canceled or replaced. Waiting for it returns at once.
 - A snooze is 5 minutes unless it's given a length. It leaves a paused timer paused, and turns an ended appointment into a countdown.
+- A snooze in the middle of a chain puts off the end of the running step, and all that follows. It doesn't go back to the step that has just ended.
+- A paused timer keeps the daemon running, as a stopwatch does.
+- An appointment can be paused, and is then late by as long as the pause lasted.
 - Pausing a paused timer, or resuming a running one, succeeds and changes nothing.
 - A stopwatch can't be snoozed or waited for, and `wait --all` is refused for an endless chain.
 - One round of a chain, and the time that a timer has left, can be at most 1,000 years, which keeps the arithmetic exact.
 - A time of day means the next time that the terminal's zone shows it. One that the clocks skip is moved forward by the length of the skip. A date and time that has passed is refused.
 - A change of the wall clock, or a wake from sleep, is noticed within a second.
+- The wall clock measures a reboot, from the last save before it to the first daemon after it. Countdowns aren't held while the machine is off. This is the one way that setting the clock can change a countdown: if it comes up slow, the countdown loses the time off and up to a minute more, and if it comes up fast, the countdown ends early. Putting the clock right afterwards doesn't undo that.
 - Downtime is any time when the daemon wasn't running, or went 5 seconds without looking at the clock.
 - A timer's line runs once for all the steps that end together. It may run twice if the daemon dies just after starting it.
 - A line isn't run if its folder has gone. If the system has no room for a process, the daemon stays and tries again. It never waits for a line to finish, or stops one.
 - A command that a timer's line runs prints the missed timers, but leaves them for the next command too. So does one whose standard error can't be written.
 - A waiter whose daemon is killed starts another. It gets a ring that it missed meanwhile, even if the timer has since been snoozed, replaced or forgotten. Any other command is sent only once, and says so if it can't tell whether it was carried out.
+- A ring is kept for a waiter that's out of touch for at least 10 minutes, even after a `clear`. One that's stopped for longer, while its daemon dies and its timer rings and is forgotten, may be told that it was canceled.
 - Waiters may have half of the files that the daemon can open. Any more exit with 3.
 - A command gives up on a daemon that hasn't answered for 30 seconds.
+- The daemon and its lines keep the niceness and ulimits of the command that started it.
 - The daemon exits 2 seconds after it was last needed. While the disk is failing it refuses changes, but timers still end, and it stays until it has saved them.
 - If the disk fails after a change has replaced the file, the daemon undoes the change, and writes the file again as soon as it can. The command exits with 3, and says that a crash before then may bring the change back.
 - A state file that can't be decoded, which includes one from a later version, is called damaged. It stops the daemon from starting, and is left as it is. Removing the whole folder ends the daemon and forgets every timer.
+- The state file has no checksum, so damage that leaves it readable, such as one changed bit in a length, goes unnoticed.
 - The folder has to be an absolute path that's closed to other users. Terminals with different folders have different daemons, and machines that share a home each need their own `XDG_STATE_HOME`.

@@ -34,6 +34,12 @@ Timers go on while the daemon is down, or the machine is asleep or off. Your nex
 
 The socket, the saved timers and the log are in `$XDG_STATE_HOME/timer`, or else `~/.local/state/timer`.
 
+## Limits
+- The wall clock measures a reboot, so countdowns aren't held while the machine is off, and a clock that comes up wrong changes them.
+- A ring is kept for at least 10 minutes for a waiter that's out of touch, and one that's away for longer may miss it.
+- The daemon and every line that it runs keep the niceness and ulimits of the command that started the daemon.
+- The state file has no checksum, so damage that leaves it readable goes unnoticed.
+
 ## What's proved
 The proofs about time are for lengths and dates of up to a few thousand years. They take the system's clocks, locks and files to work as they should.
 
