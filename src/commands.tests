@@ -1,4 +1,5 @@
 // Each command, as a user sees it.
+import time
 import server/scenarios { move_clock, run_command, wait }
 import ./machine { on_machine, refusal, timer }
 
@@ -129,5 +130,31 @@ test "an appointment is in the terminal's time zone, and has to be in the future
     expect timer("TZ=JST-9 at call 19:00").contains("1h left")
     expect timer("list").ends_with("ends at 10:00:00\n")
     expect run_command("at late 2027-01-01T12:00") == refusal("that time has passed")
+  })
+}
+
+fn set_clock(to: Str) {
+  move_clock((time.parse(to) else panic("it's a valid time")) - Clock.now())
+}
+
+test "an appointment's hour may have one digit, on the 24-hour clock" {
+  on_machine(() => {
+    set_clock("2030-06-04T08:00:00Z")
+    expect timer("at a 9:30") == "a  running  1h30m left  appointment, ends at 09:30:00\n"
+    expect timer("at b 9:30:15").ends_with("ends at 09:30:15\n")
+    expect timer("at c 2:30").ends_with("ends at 2030-06-05 02:30:00\n")
+    expect timer("at d 0:05").ends_with("ends at 2030-06-05 00:05:00\n")
+    expect timer("at e '2030-06-05 9:30'").ends_with("ends at 2030-06-05 09:30:00\n")
+    expect timer("at f 2030-06-05T9:30+02:00").ends_with("ends at 2030-06-05 07:30:00\n")
+    expect run_command("at g '2030-06-04 7:59'") == refusal("that time has passed")
+  })
+}
+
+test "any other time with too few or too many digits, or out of range, is a mistake" {
+  on_machine(() => {
+    set_clock("2030-06-04T08:00:00Z")
+    mistake = each("9", "930", "9:5", "9:60", "009:30", "24:00", "9:30:5", "2030-6-05 09:30")
+    expect run_command("at a '{mistake}'").exit_code == 2
+    expect timer("list") == ""
   })
 }
