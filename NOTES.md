@@ -22,6 +22,7 @@
 - Pausing a paused timer, or resuming a running one, succeeds and changes nothing.
 - A stopwatch can't be snoozed or waited for, and `wait --all` is refused for an endless chain.
 - One round of a chain, and the time that a timer has left, can be at most 1,000 years, which keeps the arithmetic exact.
+- A time is on the 24-hour clock, so 2:30 is at night. Its hour may have one digit if a colon follows. Minutes, seconds, months, days and an offset's hours need two.
 - A time of day means the next time that the terminal's zone shows it. One that the clocks skip is moved forward by the length of the skip. A date and time that has passed is refused.
 - A change of the wall clock, or a wake from sleep, is noticed within a second.
 - The wall clock measures a reboot, from the last save before it to the first daemon after it. Countdowns aren't held while the machine is off. This is the one way that setting the clock can change a countdown: if it comes up slow, the countdown loses the time off and up to a minute more, and if it comes up fast, the countdown ends early. Putting the clock right afterwards doesn't undo that.

@@ -11,7 +11,7 @@ Build it with `stet build -o timer`, and put `timer` on your PATH.
     timer wait tea                  # returns when it ends
 
     timer start study work=25m rest=5m --rounds 4    # or --forever
-    timer at dentist 14:30          # or "2030-06-04 14:30"
+    timer at dentist 14:30          # or 9:30, or "2030-06-04 14:30"
     timer stopwatch run
     timer list
     timer cancel run

@@ -16,8 +16,9 @@ pub fn parse_step(text: Str) -> Step? {
 
 // Reads a date and time, or a time of day, which means the next time that the clock shows it.
 pub fn parse_moment(text: Str, local_zone: Zone, now: Moment) -> Moment? {
-  time_of_day = time.TimeOfDay.parse(text) else {
-    parsed = try zone.parse_iso8601(text)
+  padded = pad_hour(text)
+  time_of_day = time.TimeOfDay.parse(padded) else {
+    parsed = try zone.parse_iso8601(padded)
     return next_instant(parsed.moment_in(local_zone), now)
   }
 
@@ -27,6 +28,14 @@ pub fn parse_moment(text: Str, local_zone: Zone, now: Moment) -> Moment? {
 
   tomorrow = LocalTime { date: try today.plus_days(1), time: time_of_day }
   next_instant(local_zone.to_moment(tomorrow), now)
+}
+
+// Puts a 0 before an hour of one digit. The hour is what's between any date and the first colon.
+fn pad_hour(text: Str) -> Text {
+  colon = text.find(':') else return text
+  if text.bytes[..colon] is not ['0'..='9'] | [.., ' ' | 'T' | 't', '0'..='9'] { return text }
+
+  "{text[..colon - 1]}0{text[colon - 1..]}"
 }
 
 // When the clocks change, they show some times twice and skip others.
