@@ -3,9 +3,10 @@ import exec { Script }
 import io
 import unix
 import server/scenarios {
-  CommandResult, HostProcess, main_host, process_with_pid, read_file, run_command, wait, write_file,
+  CommandResult, HostProcess, main_host, process_with_pid, read_file, run_command, start_command, wait, wait_for, write_file,
 }
 import ./main
+import ./odd_daemon { Habit }
 
 with scenarios
 
@@ -21,7 +22,7 @@ pub fn on_machine(scene: fn()) {
     autostart: false,
     settings: ["HOME=/home/ann", "TZ=UTC"],
     files: [(boot_id_file, "0")],
-    other_programs: _ => run_daemon(),
+    other_programs: name => if Habit.from_name(name) is some(habit) { odd_daemon.run(habit) } else { run_daemon() },
     () => {
       Exec.register("/bin/sh", Script {})
       scene()
@@ -77,6 +78,13 @@ pub fn reboot(time_off: Duration) {
 pub fn latest_daemon() -> HostProcess {
   pid = read_file(pid_file)?.to_int() else panic("a daemon has started")
   process_with_pid(pid)
+}
+
+// Starts a stand-in for the daemon, which mustn't be running, and returns its process id.
+pub fn start_odd_daemon(habit: Habit) -> Int {
+  daemon = start_command("HOME=/home/ann", program: habit.name)
+  wait_for(1s, () => daemon.stdout() != "")
+  daemon.stdout().trim().to_int() else panic("it prints its process id")
 }
 
 pub data ShellRun { line: Text, variables: Map<Text, Text> }
