@@ -1,7 +1,6 @@
 // Each command, as a user sees it.
-import time
 import server/scenarios { move_clock, run_command, wait }
-import ./machine { on_machine, refusal, timer }
+import ./machine { on_machine, refusal, set_clock, timer }
 
 with scenarios
 
@@ -131,10 +130,6 @@ test "an appointment is in the terminal's time zone, and has to be in the future
     expect timer("list").ends_with("ends at 10:00:00\n")
     expect run_command("at late 2027-01-01T12:00") == refusal("that time has passed")
   })
-}
-
-fn set_clock(to: Str) {
-  move_clock((time.parse(to) else panic("it's a valid time")) - Clock.now())
 }
 
 test "an appointment's hour may have one digit, on the 24-hour clock" {

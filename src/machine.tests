@@ -1,9 +1,11 @@
 // Helpers for scenes, which run the real commands and the real daemon on a simulated machine.
 import exec { Script }
 import io
+import time
 import unix
 import server/scenarios {
-  CommandResult, HostProcess, main_host, process_with_pid, read_file, run_command, start_command, wait, wait_for, write_file,
+  CommandResult, HostProcess, main_host, move_clock, process_with_pid, read_file, run_command,
+  start_command, wait, wait_for, write_file,
 }
 import ./main
 import ./odd_daemon { Habit }
@@ -22,7 +24,11 @@ pub fn on_machine(scene: fn()) {
     autostart: false,
     settings: ["HOME=/home/ann", "TZ=UTC"],
     files: [(boot_id_file, "0")],
-    other_programs: name => if Habit.from_name(name) is some(habit) { odd_daemon.run(habit) } else { run_daemon() },
+    other_programs: name => if Habit.from_name(name) is some(habit) {
+      odd_daemon.run(habit)
+    } else {
+      run_daemon()
+    },
     () => {
       Exec.register("/bin/sh", Script {})
       scene()
@@ -58,6 +64,14 @@ pub fn timer(arguments: Str) -> Text {
 
 pub fn refusal(reason: Str) -> CommandResult {
   CommandResult { exit_code: 1, stderr: "timer: {reason}\n" }
+}
+
+pub fn trouble(reason: Str) -> CommandResult {
+  CommandResult { exit_code: 3, stderr: "timer: {reason}\n" }
+}
+
+pub fn set_clock(to: Str) {
+  move_clock((time.parse(to) else panic("it's a valid time")) - Clock.now())
 }
 
 pub fn daemon_is_running() -> Bool {

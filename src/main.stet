@@ -55,6 +55,10 @@ const usual_snooze = 5m
 const refused_code: u8 = 1
 const trouble_code: u8 = 3
 
+// Stopping a daemon is left to the user, so nothing here signals another process.
+claim never uses ProcessControl.signal
+claim never uses Exec.signal
+
 fn main() -> u8 {
   run(cli.read<Command>("timer")) catch failure {
     match failure {

@@ -16,7 +16,10 @@ pub fn run(habit: Habit) -> u8 {
   _lock = io.lock("{home.folder}/", 0s) catch _ { return 1 }
   listener = net.listen_at(home.socket()) catch _ { return 1 }
   Console.print("{Process.pid()}")
-  while Net.accept(listener) is :ok(connection) { serve(connection, habit) catch _ {} }
+  while Net.accept(listener) is :ok(connection) {
+    serve(connection, habit) catch _ {}
+  }
+
   0
 }
 

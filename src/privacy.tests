@@ -4,8 +4,10 @@ import io
 import net
 import sockets { Credentials }
 import unix
-import server/scenarios { CommandResult, run_command }
-import ./machine { daemon_is_running, home_folder, latest_daemon, on_machine, socket_file, timer }
+import server/scenarios { run_command }
+import ./machine {
+  daemon_is_running, home_folder, latest_daemon, on_machine, socket_file, timer, trouble,
+}
 
 with scenarios
 
@@ -13,10 +15,6 @@ with scenarios
 fn meet_a_stranger() {
   stranger = Credentials { process: 7, user: Process.user() + 1, group: Process.group() }
   Sockets.peer_credentials.answer_next(each(:known(stranger), :unknown))
-}
-
-fn trouble(reason: Str) -> CommandResult {
-  CommandResult { exit_code: 3, stderr: "timer: {reason}\n" }
 }
 
 test "the daemon hangs up on another user without a word" {

@@ -1,14 +1,109 @@
 // Commands that meet a daemon, or saved timers, from another build.
-import server/scenarios { process_with_pid, run_command }
-import ./machine { on_machine, start_odd_daemon }
+import clock
+import io
+import sockets { Credentials }
+import unix
+import server/scenarios {
+  CommandResult, process_with_pid, run_command, start_command, wait, write_file,
+}
+import ./machine {
+  home_folder, latest_daemon, on_machine, set_clock, shell_runs, start_odd_daemon, state_file,
+  timer, trouble,
+}
 
 with scenarios
+
+// The simulated machine gives every socket's peer the same process id, so this sets the one that
+// the next command finds, both times that it looks. test/processes.py tries the real thing.
+fn report_peer(process: Int) {
+  peer = Credentials { process, user: Process.user(), group: Process.group() }
+  for _ in 0..2 { Sockets.peer_credentials.answer_next(:known(peer)) }
+}
 
 test "a command that isn't understood says which daemon to kill, and leaves it running" {
   on_machine(() => {
     pid = start_odd_daemon(:misunderstands)
+    report_peer(pid)
     result = run_command("start b 3m --run true")
     expect result.exit_code == 3 and result.stderr.contains("kill {pid}")
     expect process_with_pid(pid).exit_code() is none
+  })
+}
+
+fn advice(step: Str) -> CommandResult {
+  reason = "the daemon didn't understand, and may be another version"
+  trouble("{reason}. {step}, and then try again. Your timers are kept.")
+}
+
+test "whatever wasn't understood, doing as the message says loses no timer and no paused time" {
+  on_machine(() => {
+    _ = timer("start tea 3m --run bell")
+    _ = timer("stopwatch run")
+    _ = timer("at lunch 12:00")
+    began = Clock.monotonic()
+    wait(10s)
+    _ = timer("pause tea")
+    latest_daemon().signal(:term)  // This is what `kill` sends.
+    pid = start_odd_daemon(:misunderstands)
+    report_peer(pid)
+
+    request = each("start b 3m", "at b 9:30", "resume tea", "cancel tea", "wait tea", "list")
+    expect run_command(request) == advice("Run `kill {pid}`")
+    wait(1m - clock.since(began))
+    expect process_with_pid(pid).exit_code() is none
+
+    process_with_pid(pid).signal(:term)
+    expect timer("list") == """
+      lunch  running  2h59m left  appointment, ends at 12:00:00
+      run    running  1m elapsed
+      tea    paused   2m50s left
+
+      """
+  })
+}
+
+test "a waiter names the daemon that didn't understand, and not the one that it began with" {
+  on_machine(() => {
+    _ = timer("start tea 3m")
+    waiter = start_command("wait tea")
+    wait(1s)
+    waiter.signal(:stop)
+    latest_daemon().signal(:kill)
+    pid = start_odd_daemon(:misunderstands)
+    report_peer(pid)
+    waiter.signal(:cont)
+    expect waiter.wait_for_exit(1s) == 3 and waiter.stderr() == advice("Run `kill {pid}`").stderr
+  })
+}
+
+// A daemon in another PID namespace is reported as 0, and `kill 0` would hit the user's own jobs.
+test "a command gives the process id that the system reports, but never 0" {
+  on_machine(() => {
+    _ = start_odd_daemon(:misunderstands)
+    (process, step) = each((4321, "Run `kill 4321`"), (0, "Kill the process `timer daemon`"))
+    report_peer(process)
+    expect run_command("list") == advice(step)
+  })
+}
+
+// This was written at 2027-01-06T16:08:56Z, by the last build that saved no umask with a line.
+const old_state: [u8] = embed "golden/before-umask.state"
+
+test "every kind of timer that an older build saved is kept" {
+  on_machine(() => {
+    set_clock("2027-01-06T17:08:56.5Z")
+    io.make_private_folders(home_folder)
+    write_file(state_file, old_state)
+    expect timer("list") == """
+      dentist  running  1244d21h21m4s left  appointment, ends at 2030-06-04 14:30:00
+      egg      ended    at 16:08:54
+      roast    running  1h left             ends at 18:08:56
+      run      paused   3s elapsed
+      study    paused   24m57s left         work, round 1 of 4
+
+      """
+
+    expect timer("wait roast") == "roast ended at 18:08:56\n"
+    expect shell_runs().map(run => run.line) == ["bell"]
   })
 }

@@ -55,9 +55,9 @@ def wait_for_exit(pid):
     raise AssertionError("the daemon didn't exit")
 
 
-def kill_daemon():
+def kill_daemon(how=signal.SIGKILL):
     pid = daemon_pid()
-    os.kill(pid, signal.SIGKILL)
+    os.kill(pid, how)
     wait_for_exit(pid)
 
 
@@ -102,6 +102,26 @@ def bad_callers_hold_nobody_up():
         assert b"didn't understand" in garbled.makefile("rb").read()
         assert "running" in timer("list", "eggs")
     assert daemon_pid() == pid
+
+
+def a_daemon_that_does_not_understand_is_named():
+    paused = timer("pause", "eggs")
+    with connect() as garbled:
+        garbled.sendall(b"\0\0\0\3abc")
+        greeting_and_answer = garbled.makefile("rb").read()
+    kill_daemon(signal.SIGTERM)
+
+    # This script stands in for an older daemon, by saying what the real one just said.
+    os.remove("state/timer/socket")
+    with socket.create_server("state/timer/socket", family=socket.AF_UNIX) as listener:
+        listener.settimeout(30)
+        command = begin("start", "b", "3m", "--run", "true")
+        with listener.accept()[0] as connection:
+            connection.sendall(greeting_and_answer)
+            errors = command.communicate(timeout=60)[1]
+    assert command.returncode == 3 and f"`kill {os.getpid()}`" in errors, errors
+    assert timer("list", "eggs") == paused
+    timer("resume", "eggs")
 
 
 def large_loads_are_served():
@@ -156,6 +176,7 @@ try:
     waiters_outlast_the_daemon()
     downtime_is_reported()
     bad_callers_hold_nobody_up()
+    a_daemon_that_does_not_understand_is_named()
     large_loads_are_served()
     a_daemon_that_runs_out_of_files_stays()
     a_removed_socket_comes_back()
