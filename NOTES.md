@@ -34,6 +34,9 @@
 - A ring is kept for a waiter that's out of touch for at least 10 minutes, even after a `clear`. One that's stopped for longer, while its daemon dies and its timer rings and is forgotten, may be told that it was canceled.
 - Waiters may have half of the files that the daemon can open. Any more exit with 3.
 - A command gives up on a daemon that hasn't answered for 30 seconds.
+- If the system doesn't tell the daemon's process id, as from another PID namespace, the upgrade message says to kill `timer daemon`.
+- A command that can't read the daemon's answer doesn't advise a kill, since that daemon may be the newer one, whose timers this build can't load.
+- If an older daemon understands a command but not its acknowledgment of a missed timer, the command succeeds, and the timer is reported again.
 - The daemon and its lines keep the niceness and ulimits of the command that started it.
 - The daemon exits 2 seconds after it was last needed. While the disk is failing it refuses changes, but timers still end, and it stays until it has saved them.
 - If the disk fails after a change has replaced the file, the daemon undoes the change, and writes the file again as soon as it can. The command exits with 3, and says that a crash before then may bring the change back.

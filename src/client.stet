@@ -147,7 +147,8 @@ fn last_log_line(home: Home) -> LogLine {
 // These return none if the daemon has gone, or a time limit has run out.
 fn Link.ask(edit self, request: Request) -> Message? {
   @connection.add(protocol.frame(bytes.encode(request))) catch _ { return none }
-  @next()
+  answer = try @next()
+  if answer == :failed(protocol.not_understood) { :failed(@upgrade_advice()) } else { answer }
 }
 
 fn Link.next(edit self) -> Message? {
@@ -160,4 +161,14 @@ fn Link.next(edit self) -> Message? {
     chunk = @connection.next() catch _ { return none }
     @received.append(try chunk)
   }
+}
+
+// A daemon saves each change before it confirms it, so killing one loses nothing.
+fn Link.upgrade_advice(self) -> Text {
+  step = match protocol.peer_pid(@connection) {
+    some(pid) => "Run `kill {pid}`"
+    none => "Kill the process `timer daemon`"
+  }
+
+  "{protocol.not_understood}. {step}, and then try again. Your timers are kept."
 }

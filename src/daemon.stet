@@ -268,7 +268,7 @@ fn Daemon.receive(edit self, caller: CallerId, chunk: [u8]) {
       @wake_or_hold(caller, ticket, now)
     }
     some(:keep_waiting(ticket)) => @wake_or_hold(caller, ticket, now)
-    none => @answer(caller, :failed("the daemon didn't understand, and may be another version"))
+    none => @answer(caller, :failed(protocol.not_understood))
   }
 }
 

@@ -24,6 +24,10 @@ pub type Message is Bytes =
   | refused(Refusal)
   | failed(reason: Text)
 
+// Why a request that can't be decoded fails. Commands know an older daemon by these very words, so
+// they can't change.
+pub const not_understood = "the daemon didn't understand, and may be another version"
+
 pub fn frame(body: [u8]) -> List<u8> { concat([u32(body.size).be_bytes(), body]) }
 
 // Removes the first message from `received`, if all of it has arrived.
@@ -40,6 +44,17 @@ pub fn is_same_user(connection: net.Conn) -> Bool {
       and last Process.user returned peer.user)
 
   Sockets.peer_credentials(connection) is :known(peer) and peer.user == Process.user()
+}
+
+// Returns none if the system doesn't tell, as for a process in another PID namespace.
+pub fn peer_pid(connection: net.Conn) -> Int? {
+  // Given 0 or less, `kill` would signal a whole group of processes.
+  claim if result is some(pid) {
+    pid > 0 and last Sockets.peer_credentials returned :known(peer) and peer.process == pid
+  }
+
+  :known(peer) = Sockets.peer_credentials(connection) else return none
+  if peer.process > 0 { peer.process } else { none }
 }
 
 test "messages come out whole, however they arrive" (bodies: List<List<u8>>) {
