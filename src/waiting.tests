@@ -1,8 +1,9 @@
 // Commands that wait for a timer to end.
+import clock
 import server/scenarios {
   CommandResult, HostProcess, main_host, move_clock, run_command, start_command, wait,
 }
-import ./machine { daemon_is_running, latest_daemon, on_machine, refusal, timer }
+import ./machine { daemon_is_running, latest_daemon, on_machine, refusal, start_odd_daemon, timer }
 
 with scenarios
 
@@ -141,5 +142,15 @@ test "an order, unlike a wait, isn't sent again" {
     _ = timer("pause tea")
     expect start_as_the_daemon_dies("snooze tea 1m", each(2, 3)).wait_for_exit(1s) == 3
     expect timer("list") == "tea  paused  1m left\n"
+  })
+}
+
+test "a waiter gives up after 30 seconds of being greeted and never answered" {
+  on_machine(() => {
+    _ = start_odd_daemon(:hangs_up)
+    began = Clock.monotonic()
+    waiter = start_command("wait a")
+    expect waiter.wait_for_exit(1m) == 3 and waiter.stderr() == "timer: the daemon didn't answer\n"
+    expect 30s <= clock.since(began) < 31s
   })
 }
