@@ -1,6 +1,9 @@
 #!/usr/bin/env python3
 """Tests the built program, $PROGRAM, with real races, signals and sockets, in an empty folder."""
+import contextlib
 import os
+import pathlib
+import resource
 import shutil
 import signal
 import socket
@@ -13,10 +16,26 @@ os.environ["XDG_STATE_HOME"] = os.path.abspath("state")
 FOLDER = os.path.abspath("state/timer")
 
 
-def begin(*words):
+def begin(*words, **options):
     return subprocess.Popen(
-        [PROGRAM, *words], stdout=subprocess.PIPE, stderr=subprocess.PIPE, text=True
+        [PROGRAM, *words], stdout=subprocess.PIPE, stderr=subprocess.PIPE, text=True, **options
     )
+
+
+def begin_with_64_files(*words):
+    """Any daemon that this command starts has the same limit."""
+    return begin(*words, preexec_fn=lambda: resource.setrlimit(resource.RLIMIT_NOFILE, (64, 64)))
+
+
+def eventually(is_true, complaint):
+    deadline = time.monotonic() + 20
+    while not is_true():
+        assert time.monotonic() < deadline, complaint
+        time.sleep(0.02)
+
+
+def running(processes):
+    return [process for process in processes if process.poll() is None]
 
 
 def finish(process):
@@ -40,6 +59,10 @@ def daemon_pid():
     with connect() as connection:
         credentials = connection.getsockopt(socket.SOL_SOCKET, socket.SO_PEERCRED, 12)
     return struct.unpack("3i", credentials)[0]
+
+
+def socket_count(pid):
+    return sum(file.is_socket() for file in pathlib.Path(f"/proc/{pid}/fd").iterdir())
 
 
 def wait_for_exit(pid):
@@ -137,7 +160,7 @@ def large_loads_are_served():
 
 def a_daemon_that_runs_out_of_files_stays():
     kill_daemon()
-    subprocess.run(["sh", "-c", 'ulimit -n 64 && "$0" start queue 1h', PROGRAM], check=True)
+    finish(begin_with_64_files("start", "queue", "1h"))
     pid = daemon_pid()
     silent = [connect() for _ in range(80)]
     time.sleep(1.5)
@@ -147,14 +170,53 @@ def a_daemon_that_runs_out_of_files_stays():
 
     # Waiters can't take so many of its files that nobody could cancel their timer.
     waiters = [begin("wait", "queue") for _ in range(80)]
-    deadline = time.monotonic() + 20
-    while sum(waiter.poll() is None for waiter in waiters) > 32:
-        assert time.monotonic() < deadline, "too many waiters were kept"
-        time.sleep(0.02)
+    eventually(lambda: len(running(waiters)) <= 32, "too many waiters were kept")
     timer("cancel", "queue")
     errors = [waiter.communicate(timeout=60)[1] for waiter in waiters]
     assert errors.count("timer: it was canceled\n") == 32, errors
     assert sum("too many commands are waiting" in error for error in errors) == 48, errors
+
+
+@contextlib.contextmanager
+def crowd_of_waiters(name, count):
+    """Their daemon has room for them all, but one that they start can open only 64 files."""
+    kill_daemon()
+    timer("list")
+    pid = daemon_pid()
+    waiters = [begin_with_64_files("wait", name) for _ in range(count)]
+    try:
+        eventually(lambda: socket_count(pid) > count, "a waiter didn't connect")
+        yield waiters
+    finally:
+        for waiter in waiters:
+            waiter.kill()
+
+
+def the_32_that_stay(waiters):
+    eventually(lambda: len(running(waiters)) <= 32, "too many waiters were kept")
+    kept = running(waiters)
+    assert len(kept) == 32
+    for waiter in set(waiters) - set(kept):
+        errors = waiter.communicate()[1]
+        assert waiter.returncode == 3 and "too many commands are waiting" in errors, errors
+    return kept
+
+
+def waiters_that_come_back_get_only_half_the_files():
+    timer("start", "a", "3s", "--run", "echo rang >> rings")
+    timer("pause", "a")
+    with crowd_of_waiters("a", 100) as waiters:
+        kill_daemon()
+        kept = the_32_that_stay(waiters)
+        assert "paused" in timer("list", "a")
+        timer("resume", "a")
+        for waiter in kept:
+            assert finish(waiter)[0].startswith("a ended at")
+
+    eventually(lambda: os.path.exists("rings"), "the line didn't run")
+    time.sleep(1.5)  # That's long enough for the daemon to start it again.
+    with open("rings") as rings:
+        assert rings.read() == "rang\n"
 
 
 def a_removed_socket_comes_back():
@@ -179,6 +241,7 @@ try:
     a_daemon_that_does_not_understand_is_named()
     large_loads_are_served()
     a_daemon_that_runs_out_of_files_stays()
+    waiters_that_come_back_get_only_half_the_files()
     a_removed_socket_comes_back()
     a_daemon_whose_folder_is_removed_gives_way()
 finally:
