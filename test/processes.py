@@ -219,6 +219,39 @@ def waiters_that_come_back_get_only_half_the_files():
         assert rings.read() == "rang\n"
 
 
+def signal_and_settle(processes, how):
+    for process in processes:
+        process.send_signal(how)
+    time.sleep(0.5)
+
+
+def orders_get_through_a_crowd_that_comes_back():
+    timer("start", "rush", "1h")
+    with crowd_of_waiters("rush", 100) as waiters:
+        signal_and_settle(waiters, signal.SIGSTOP)
+        kill_daemon()
+        os.remove("state/timer/socket")
+        daemon = begin_with_64_files("daemon")
+        eventually(lambda: os.path.exists("state/timer/socket"), "the daemon didn't start")
+
+        # They run by turns, so the first order arrives when the whole crowd has connected, and none
+        # of it has been turned away yet. The last order is behind them all.
+        signal_and_settle([daemon], signal.SIGSTOP)
+        first = begin("snooze", "rush")
+        time.sleep(0.5)
+        signal_and_settle(waiters, signal.SIGCONT)
+        signal_and_settle([first, *waiters], signal.SIGSTOP)
+        last = begin("snooze", "rush")
+        for turn in [daemon], [first], waiters:
+            signal_and_settle(turn, signal.SIGCONT)
+
+        eventually(lambda: not running([first, last]), "an order was held up")
+        finish(first)
+        finish(last)
+        the_32_that_stay(waiters)
+        timer("cancel", "rush")
+
+
 def a_removed_socket_comes_back():
     pid = daemon_pid()
     os.remove(f"{FOLDER}/socket")
@@ -242,6 +275,7 @@ try:
     large_loads_are_served()
     a_daemon_that_runs_out_of_files_stays()
     waiters_that_come_back_get_only_half_the_files()
+    orders_get_through_a_crowd_that_comes_back()
     a_removed_socket_comes_back()
     a_daemon_whose_folder_is_removed_gives_way()
 finally:
