@@ -2,13 +2,17 @@
 // can happen between the two.
 import server/scenarios { move_clock, wait }
 import ./board { Order }
-import ./machine { daemon_is_running, on_machine, shell_runs, socket_file, timer }
+import ./machine { daemon_is_running, on_machine, set_file_limit, shell_runs, socket_file, timer }
 
 with scenarios
 
-fn greeted_link() -> Link {
+fn new_link() -> Link {
   :ok(connection) = Net.connect(net.socket_at(socket_file), 0) else panic("a daemon is running")
-  var link = Link { connection }
+  Link { connection }
+}
+
+fn greeted_link() -> Link {
+  var link = new_link()
   expect link.next() is some(:greeting(_, _))
   link
 }
@@ -61,5 +65,31 @@ test "a request is carried out once, however its bytes arrive and whatever follo
 
     expect link.next() is some(:done(_, _)) and link.next() is none
     expect timer("list") == "tea  paused  2m left\n"
+  })
+}
+
+test "however many callers connect, a third of the daemon's files stay free, and each gets a turn" {
+  on_machine(() => {
+    limit = each(12, 30, 64)
+    set_file_limit(limit)
+    _ = timer("stopwatch run")
+    var links = List<Link>()
+    for _ in 0..each(limit / 2 + 1, limit, limit + 9) { links.push(new_link()) }
+    wait(1s)
+
+    var greeted = List<Link>(), queued = List<Link>()
+    for link in take links {
+      var caller = link
+      greeting = tasks.limit_waits(1ms, () => caller.next())
+      if greeting is none { queued.push(caller) } else { greeted.push(caller) }
+    }
+
+    // There's room for more than just the waiters' half.
+    expect greeted.size > limit / 2 and (limit - greeted.size) * 3 >= limit
+    greeted.clear()
+    for link in take queued {
+      var caller = link
+      expect tasks.limit_waits(100ms, () => caller.next()) is some(:greeting(_, _))
+    }
   })
 }

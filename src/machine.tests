@@ -16,6 +16,7 @@ pub const home_folder = "/home/ann/.local/state/timer"
 pub const state_file = "/home/ann/.local/state/timer/state"
 pub const socket_file = "/home/ann/.local/state/timer/socket"
 const pid_file = "/daemon.pid"
+const file_limit_file = "/daemon.file-limit"
 const boot_id_file = "/proc/sys/kernel/random/boot_id"
 
 pub fn on_machine(scene: fn()) {
@@ -38,21 +39,27 @@ pub fn on_machine(scene: fn()) {
 
 // A simulated machine's uptime doesn't start again at a reboot, as a real one's does. So the boot
 // id is the uptime at which the machine booted, and the daemon's clock has that taken off.
-type Rebooted { at_nanos: Int }
+type DaemonProcess { booted_at_nanos: Int, file_limit: Int? }
 
-Rebooted is Process {
-  forward pid, user, group, identity, groups, is_alive, resource_limit, priority, host_name
+DaemonProcess is Process {
+  forward pid, user, group, identity, groups, is_alive, priority, host_name
   forward program_name, program_path, system, uname, cpu_count, cpus, resource_usage
 
   fn read_clock(self, which: unix.SystemClock) -> Int {
-    Process.read_clock(which) - if which is :since_boot { @at_nanos } else { 0 }
+    Process.read_clock(which) - if which is :since_boot { @booted_at_nanos } else { 0 }
+  }
+
+  fn resource_limit(self, of: unix.Resource) -> Process.resource_limit {
+    if of is :files and @file_limit is some(limit) { return :ok(limit, limit) }
+    Process.resource_limit(of)
   }
 }
 
 fn run_daemon() -> u8 {
-  at_nanos = read_file(boot_id_file)?.to_int() else panic("the boot id is a number")
+  file_limit = read_file(file_limit_file)?.to_int()
+  booted_at_nanos = read_file(boot_id_file)?.to_int() else panic("the boot id is a number")
   write_file(pid_file, "{Process.pid()}")
-  with Process = Rebooted { at_nanos } { main.main() }
+  with Process = DaemonProcess { booted_at_nanos, file_limit } { main.main() }
 }
 
 // Runs a command that has to succeed without complaint, and returns what it printed.
@@ -88,6 +95,9 @@ pub fn reboot(time_off: Duration) {
   write_file(boot_id_file, "{main_host().run_function(() => Process.read_clock(:since_boot))}")
   main_host().start()
 }
+
+// Later daemons are told that this is their `ulimit -n`, though the machine doesn't enforce it.
+pub fn set_file_limit(limit: Int) { write_file(file_limit_file, "{limit}") }
 
 pub fn latest_daemon() -> HostProcess {
   pid = read_file(pid_file)?.to_int() else panic("a daemon has started")
