@@ -32,7 +32,8 @@
 - A command that a timer's line runs prints the missed timers, but leaves them for the next command too. So does one whose standard error can't be written.
 - A waiter whose daemon is killed starts another. It gets a ring that it missed meanwhile, even if the timer has since been snoozed, replaced or forgotten. Any other command is sent only once, and says so if it can't tell whether it was carried out.
 - A ring is kept for a waiter that's out of touch for at least 10 minutes, even after a `clear`. One that's stopped for longer, while its daemon dies and its timer rings and is forgotten, may be told that it was canceled.
-- Waiters may have half of the files that the daemon can open. Any more exit with 3.
+- Waiters may have half of the files that the daemon can open, by its limit when it started. Any more exit with 3, even if they were waiting under an earlier daemon.
+- Commands of all kinds may have two thirds of those files. Any more queue until there's room.
 - A command gives up on a daemon that hasn't answered for 30 seconds.
 - If the system doesn't tell the daemon's process id, as from another PID namespace, the upgrade message says to kill `timer daemon`.
 - A command that can't read the daemon's answer doesn't advise a kill, since that daemon may be the newer one, whose timers this build can't load.

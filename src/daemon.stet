@@ -2,6 +2,7 @@
 import bytes
 import clock
 import conns { Conns }
+import error
 import file_details
 import net
 import system
@@ -47,6 +48,7 @@ type Daemon {
   // What has arrived of each request that isn't complete yet.
   unread: Map<CallerId, List<u8>> = Map(),
   waiters: Map<CallerId, Ticket> = Map(),
+  max_waiters: Int,
   hooks: Hooks = Hooks.new(),
   callers_seen: Int = 0,
 }
@@ -65,9 +67,15 @@ pub fn run(home: Home) {
 }
 
 fn Daemon.load(home: Home) -> Daemon {
+  :ok(file_limit, _) =
+    Process.resource_limit(:files) else fail error.other("the limit on open files can't be read")
+
+  // Each caller holds an open file. A third are kept for saves and hooks, so further callers queue
+  // at the socket. Waiters get only half, so that the queue keeps moving.
+  max_waiters = file_limit / 2
   connections = Conns<CallerId>.new(conns.Limits {
     max_unsent_bytes: system.no_limit,
-    max_connections: system.no_limit,
+    max_connections: file_limit * 2 / 3,
     idle_timeout: forever,
     write_timeout: forever,
   })
@@ -75,11 +83,18 @@ fn Daemon.load(home: Home) -> Daemon {
   sample = clocks.sample()
   Saved { board, boot, at } = store.load(home) else {
     first = Boot.first(sample)
-    return Daemon { home, boot: first, board: Board.new(), saved_at: first.now(), connections }
+    return Daemon {
+      home,
+      boot: first,
+      board: Board.new(),
+      saved_at: first.now(),
+      connections,
+      max_waiters,
+    }
   }
 
   saved_at = if boot.id == sample.boot_id { at } else { none }
-  Daemon { home, boot: boot.carried_to(at, sample), board, saved_at, connections }
+  Daemon { home, boot: boot.carried_to(at, sample), board, saved_at, connections, max_waiters }
 }
 
 fn Daemon.serve(edit self, edit post: Post) {
@@ -257,7 +272,7 @@ fn Daemon.receive(edit self, caller: CallerId, chunk: [u8]) {
       @answer(caller, @carry_out(order, now))
       if order is :cancel(_) { @wake_waiters(now) }
     }
-    some(:wait(_, _) | :keep_waiting(_)) if @waiters.size >= max_waiters() =>
+    some(:wait(_, _) | :keep_waiting(_)) if @waiters.size >= @max_waiters =>
       @answer(caller, :failed("too many commands are waiting, for the daemon's ulimit -n"))
     some(:wait(name, is_for_whole_chain)) => {
       ticket = @board.ticket(name, is_for_whole_chain) catch refusal {
@@ -270,12 +285,6 @@ fn Daemon.receive(edit self, caller: CallerId, chunk: [u8]) {
     some(:keep_waiting(ticket)) => @wake_or_hold(caller, ticket, now)
     none => @answer(caller, :failed(protocol.not_understood))
   }
-}
-
-// Each waiter holds one of the daemon's open files. Half are kept for orders, saves and hooks.
-fn max_waiters() -> Int {
-  :ok(limit, _) = Process.resource_limit(:files) else panic("Linux always tells this limit")
-  limit / 2
 }
 
 fn Daemon.carry_out(edit self, order: Order, now: Now) -> Message {
