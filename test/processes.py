@@ -225,11 +225,14 @@ def signal_and_settle(processes, how):
     time.sleep(0.5)
 
 
-def orders_get_through_a_crowd_that_comes_back():
+def orders_get_through_a_crowd_that_comes_back(has_missed_timer):
     timer("start", "rush", "1h")
     with crowd_of_waiters("rush", 100) as waiters:
         signal_and_settle(waiters, signal.SIGSTOP)
+        if has_missed_timer:
+            timer("start", "missed", "1s")
         kill_daemon()
+        time.sleep(1)
         os.remove("state/timer/socket")
         daemon = begin_with_64_files("daemon")
         eventually(lambda: os.path.exists("state/timer/socket"), "the daemon didn't start")
@@ -275,7 +278,8 @@ try:
     large_loads_are_served()
     a_daemon_that_runs_out_of_files_stays()
     waiters_that_come_back_get_only_half_the_files()
-    orders_get_through_a_crowd_that_comes_back()
+    orders_get_through_a_crowd_that_comes_back(has_missed_timer=False)
+    orders_get_through_a_crowd_that_comes_back(has_missed_timer=True)
     a_removed_socket_comes_back()
     a_daemon_whose_folder_is_removed_gives_way()
 finally:
