@@ -3,7 +3,10 @@ import clock
 import server/scenarios {
   CommandResult, HostProcess, main_host, move_clock, run_command, start_command, wait,
 }
-import ./machine { daemon_is_running, latest_daemon, on_machine, refusal, start_odd_daemon, timer }
+import ./machine {
+  daemon_is_running, latest_daemon, on_machine, refusal, set_file_limit, shell_runs,
+  start_odd_daemon, timer,
+}
 
 with scenarios
 
@@ -152,5 +155,33 @@ test "a waiter gives up after 30 seconds of being greeted and never answered" {
     waiter = start_command("wait a")
     expect waiter.wait_for_exit(1m) == 3 and waiter.stderr() == "timer: the daemon didn't answer\n"
     expect 30s <= clock.since(began) < 31s
+  })
+}
+
+test "however many waiters come back at once, other commands work and timers ring" {
+  on_machine(() => {
+    _ = timer("start tea 20s --run bell")
+    waiters = List.filled_by(each(3, 6, 7, 9, 25), _ => start_command("wait tea"))
+    wait(1s)
+    for waiter in waiters { waiter.signal(:stop) }
+    if each(false, true) { _ = timer("start missed 1s") }  // Then each has a report to acknowledge.
+    latest_daemon().signal(:kill)
+    wait(2s)
+
+    // The next daemon finds them all at its socket, and an order behind them.
+    set_file_limit(12)
+    daemon = start_command("HOME=/home/ann daemon", program: "timer")
+    wait(100ms)
+    daemon.signal(:stop)
+    for waiter in waiters { waiter.signal(:cont) }
+    order = start_command("stopwatch run")
+    wait(100ms)
+    daemon.signal(:cont)
+    expect order.wait_for_exit(1s) == 0
+
+    wait(17s)
+    kept = waiters.count(waiter => waiter.exit_code() == 0)
+    expect kept == min(waiters.size, 6) and shell_runs().size == 1
+    expect waiters.count(waiter => waiter.exit_code() == 3) == waiters.size - kept
   })
 }
