@@ -80,6 +80,6 @@ The proofs about time are for lengths and dates of up to a few thousand years. T
 Every command checks that the folder is yours and closed to others, and both ends of each connection check that the other is the same user. It's proved that those checks compare what the system reports, and that the folder isn't opened, a caller greeted or a daemon's greeting accepted unless they pass. The tests fake the other user, and none runs as one.
 
 ## What's only tested
-The jobs named above, and everything else: reading the command line, passing requests and answers over the socket, loading the saved timers, the text that's printed, and starting the daemon.
+The jobs named above, and everything else: reading the command line, passing requests and answers over the socket, loading the saved timers, the text that's printed, starting the daemon, giving up on it, and sharing out its open files.
 
 The tests run the real commands and daemon on a simulated machine, with races, kills, power cuts, a failing disk and a clock that's set. src/model.tests compares the whole program with a plain model, over generated commands, waits, kills and reboots, to the nearest 10 seconds. The scripts in test/ use real processes and signals, but never set the real clock, suspend or reboot.

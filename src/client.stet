@@ -64,13 +64,17 @@ fn connect_and_report(home: Home, report: fn(Ring, Now) -> Bool) -> Link {
     if report(ring, now) { seen.push(ring) }
   }
 
-  // If this is lost, the rings are only reported once more.
-  if not seen.is_empty() {
-    var second = connect(home)
-    _ = tasks.limit_waits(patience, () => second.link.ask(:order(:acknowledge(seen))))
-  }
+  if seen.is_empty() { return link }
 
-  link
+  // This link is closed before the next is made. Commands that each held one while they queued for
+  // another could fill the daemon, and none would get in.
+  acknowledge(link, seen)
+  connect(home).link
+}
+
+// If this is lost, the rings are only reported once more.
+fn acknowledge(take link: Link, seen: List<Ring>) {
+  _ = tasks.limit_waits(patience, () => link.ask(:order(:acknowledge(seen))))
 }
 
 // Racing commands may each start a daemon. All but one of those find the lock taken and exit, and
