@@ -8,7 +8,7 @@ import ./home { Home }
 import ./instants { after }
 import ./protocol { Message }
 
-pub type Habit = misunderstands | hangs_up
+pub type Habit = misunderstands | hangs_up | babbles
 
 // Prints its process id once it's listening, and serves until it's killed.
 pub fn run(habit: Habit) -> u8 {
@@ -30,6 +30,7 @@ fn serve(connection: net.Conn, habit: Habit) {
     // These are the words of the builds that are already out, whatever today's daemon says.
     :misunderstands =>
       send(connection, :failed("the daemon didn't understand, and may be another version"))
+    :babbles => connection.add(protocol.frame("nonsense"))
     :hangs_up => { _ = tasks.sleep(300ms) }
   }
 }

@@ -86,6 +86,15 @@ test "a command gives the process id that the system reports, but never 0" {
   })
 }
 
+// That daemon may be the newer build, and then this one couldn't load its timers.
+test "a command that can't read the daemon's answer doesn't advise a kill" {
+  on_machine(() => {
+    _ = start_odd_daemon(:babbles)
+    expect run_command("list")
+      == trouble("the daemon's answer makes no sense, so it may be another version")
+  })
+}
+
 // This was written at 2027-01-06T16:08:56Z, by the last build that saved no umask with a line.
 const old_state: [u8] = embed "golden/before-umask.state"
 
