@@ -37,7 +37,7 @@ The socket, the saved timers and the log are in `$XDG_STATE_HOME/timer`, or else
 ## Upgrading
 Replace `timer` with the new build. The old daemon goes on while it has a timer, even a paused one. If it doesn't understand a command, that command exits with 3 and tells you to run `kill PID`, with the daemon's process id. Do that, and try again. The new daemon has all your timers, and a paused one has just the time that it had.
 
-Interrupt any `timer wait` from before the upgrade first, or it may start the old daemon again. If the daemon ignores `kill`, as it does if the command that started it did, `kill -9` is just as safe.
+Interrupt any `timer wait` from before the upgrade first, or it may start the old daemon again. A daemon that was started with SIGTERM ignored needs `kill -9`, which is just as safe.
 
 An older build can't read a newer one's timers. It calls the state file damaged and leaves it alone, so go back to the newer build to keep them.
 
@@ -74,7 +74,7 @@ The proofs about time are for lengths and dates of up to a few thousand years. T
 **The daemon**
 - It listens and loads the timers only after it has taken the lock. That racing commands end up with one daemon is only tested.
 - Once it has started, it doesn't exit while a timer is unfinished, a command is connected, a line is queued or the file is out of date, unless it crashes, is killed or finds its folder gone or replaced. That it does exit is only tested.
-- No command signals a daemon or any other process. The process id that's looked up for the upgrade message is one that the system reported, and is above 0. The message, and that following it keeps an older build's timers, are only tested.
+- Nothing in the program asks for a signal to be sent, to a daemon or any other process. The process id that's looked up for the upgrade message is one that the system reported, and is above 0. The message, that the daemon outlives the command, and that killing it keeps an older build's timers, are only tested.
 
 ## What's checked as it runs
 Every command checks that the folder is yours and closed to others, and both ends of each connection check that the other is the same user. It's proved that those checks compare what the system reports, and that the folder isn't opened, a caller greeted or a daemon's greeting accepted unless they pass. The tests fake the other user, and none runs as one.
