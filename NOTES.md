@@ -11,13 +11,19 @@
 8. An appointment is for the same moment whether I write its hour as 9 or as 09.
 9. Doing what the upgrade message says loses no timer, and none of a paused timer's time.
 10. However many waiters come back at once, my other commands still work and my timers still ring.
+11. A chain never passes a hold until I say `next`, however late the daemon looks, and through any crash, reboot or change of the clock.
+12. `next` moves a chain on by exactly one step, which gets its full length, and never makes anything ring.
+13. An older daemon never takes a chain that should hold for an ordinary one.
 
 ## Other rules
 - A name can't be blank or have control characters. It can be used again once its timer has ended or been canceled.
 - An ended timer stays listed until it's cleared, canceled or replaced. Waiting for it returns at once.
 - A snooze is 5 minutes unless it's given a length. It leaves a paused timer paused, and turns an ended appointment into a countdown.
-- A snooze in the middle of a chain puts off the end of the running step, and all that follows. It doesn't go back to the step that has just ended.
-- A paused timer keeps the daemon running, as a stopwatch does.
+- A snooze on a running or paused chain puts off the end of its step, and all that follows. Only on a held chain does it go back to the step that has just ended.
+- A paused timer or a held chain keeps the daemon running, as a stopwatch does.
+- `--hold-after` takes one label, which has to match exactly, and holds after every step that has it. A step with no label can't be named.
+- `next` acts on the chain as it is when the command arrives. A step whose time is already up rings first, so if the chain doesn't hold there, it's the following step that's dropped.
+- If a paused timer has no following step, `next` gives that as its reason, since resuming wouldn't help.
 - An appointment can be paused, and is then late by as long as the pause lasted.
 - Pausing a paused timer, or resuming a running one, succeeds and changes nothing.
 - A stopwatch can't be snoozed or waited for, and `wait --all` is refused for an endless chain.
