@@ -4,14 +4,16 @@ import bytes { Bytes }
 import ./dial { Dial, Now, is_in_range, max_length }
 import ./plan { Length, Plan, Position }
 
-// The dial reads the time since the chain began, less any pauses and snoozes. There's one dial for
-// the whole chain, so whatever holds up one step holds up the rest.
+// The dial reads the time since `base_round` began, less any pauses and snoozes. There's one dial
+// for the whole chain, so whatever holds up one step holds up the rest.
 pub type Countdown {
   pub readonly plan: Plan,
   pub readonly dial: Dial,
   // The step in progress, or the last one if the chain is finished.
   pub readonly position: Position = Position {},
   pub readonly is_finished: Bool = false,
+  // `next` moves this up, or the time that it skips could add up to more than a dial can read.
+  base_round: Size = 0,
 } where position.step < plan.step_count()
   claim if @plan.rounds is :times(count) { @position.round < count }
 
@@ -39,12 +41,15 @@ pub fn Countdown.appointment(due: Moment, now: Now) -> Countdown? {
 
 pub fn Countdown.is_running(self) -> Bool { not @is_finished and not @dial.is_paused() }
 
+// What the dial reads when this step ends.
+fn Countdown.end_of(self, position: Position) -> Duration { @plan.end_of(position, @base_round) }
+
 // The time until the current step ends.
-pub fn Countdown.left(self, now: Now) -> Duration { @plan.end_of(@position) - @dial.reading(now) }
+pub fn Countdown.left(self, now: Now) -> Duration { @end_of(@position) - @dial.reading(now) }
 
 // Whether the numbers are small enough for arithmetic on times to be exact.
 pub spec fn Countdown.is_in_range(self, now: Now) -> Bool {
-  now.is_in_range() and is_in_range(@dial.reading(now)) and is_in_range(@plan.end_of(@position))
+  now.is_in_range() and is_in_range(@dial.reading(now)) and is_in_range(@end_of(@position))
 }
 
 // Moves past every step whose time is up.
@@ -57,7 +62,7 @@ pub fn Countdown.advance(edit self, now: Now) -> Ending? {
 
   elapsed = @dial.reading(now)
   first = @position
-  next = @plan.position_at(elapsed)
+  next = @plan.position_at(elapsed, @base_round)
   latest = if @plan.last() is some(last) and next.round > last.round {
     @is_finished = true
     @position = last
@@ -70,17 +75,18 @@ pub fn Countdown.advance(edit self, now: Now) -> Ending? {
   Ending {
     count: @plan.steps_between(first, latest) + 1,
     position: latest,
-    at: now.wall - (elapsed - @plan.end_of(latest)),
+    at: now.wall - (elapsed - @end_of(latest)),
   }
 }
 
 pub spec fn Countdown.is_caught_up_from(self, before: Countdown, ending: Ending, now: Now) -> Bool {
   // Looking late doesn't move any later step.
   @dial == before.dial
+    and @base_round == before.base_round
     and @plan == before.plan
     and ending.position.step < @plan.step_count()
     and if before.is_in_range(now) {
-      overdue = @dial.reading(now) - @plan.end_of(ending.position)
+      overdue = @dial.reading(now) - @end_of(ending.position)
 
       // No step is passed before its time, and nothing overdue is left behind.
       overdue >= 0s
@@ -90,7 +96,7 @@ pub spec fn Countdown.is_caught_up_from(self, before: Countdown, ending: Ending,
         and if @is_finished {
           @plan.last() == ending.position and @position == ending.position
         } else {
-          @left(now) > 0s and @plan.start_of(@position) == @plan.end_of(ending.position)
+          @left(now) > 0s and @plan.start_of(@position, @base_round) == @end_of(ending.position)
         }
     }
 }
@@ -113,6 +119,7 @@ pub spec fn Countdown.is_at_same_step(self, other: Countdown) -> Bool {
   @plan == other.plan
     and @position == other.position
     and @is_finished == other.is_finished
+    and @base_round == other.base_round
     and @dial.clock == other.dial.clock
 }
 
@@ -125,7 +132,7 @@ pub fn Countdown.snooze(edit self, length: Length, now: Now) -> Bool {
 
   if @is_finished {
     // "Five more minutes" is a countdown, even after an appointment.
-    @dial = Dial.start(:steady, @plan.end_of(@position) - length, now)
+    @dial = Dial.start(:steady, @end_of(@position) - length, now)
     @is_finished = false
     return true
   }
@@ -147,6 +154,36 @@ pub spec fn Countdown.is_snoozed_from(self, before: Countdown, length: Length, n
       and @is_at_same_step(before)
       and if before.is_in_range(now) { @left(now) == before.left(now) + length }
   }
+}
+
+pub fn Countdown.has_next(self) -> Bool { @plan.last() != @position }
+
+// Drops the running step, and begins the following one.
+pub fn Countdown.next(edit self, now: Now) {
+  require @has_next() and @is_running()
+  claim @is_moved_on_from(old self, now)
+
+  coming = @plan.following(@position) else panic("it has a next step")
+  @run_step(coming, @plan.length_of(coming.step), now)
+}
+
+pub spec fn Countdown.is_moved_on_from(self, before: Countdown, now: Now) -> Bool {
+  @is_running()
+    and @dial.clock is :steady
+    and @plan == before.plan
+    and @plan.number_of(@position) == @plan.number_of(before.position) + 1
+    and if now.is_in_range() {
+      @is_in_range(now) and @left(now) == @plan.length_of(@position.step)
+    }
+}
+
+// Has this step end after `length`, and the later ones follow from it.
+fn Countdown.run_step(edit self, position: Position, length: Duration, now: Now) {
+  proved require @plan.has(position)
+
+  @position = position
+  @base_round = position.round
+  @dial = Dial.start(:steady, @end_of(position) - length, now)
 }
 
 // Whatever the wall clock reads, a countdown has the same time left.

@@ -39,6 +39,15 @@ test "snoozes can't add up to more than the longest timer" {
   expect long.snooze(1s, after(0s)) and not long.snooze(1us, after(0s))
 }
 
+test "a step has its full length, however much time has been skipped" {
+  var ages = chain([max_length - 1s, 1s], :endless)
+  for _ in 0..101 { ages.next(after(0s)) }
+  expect ages.advance(after(1s - 1us)) is none
+  expect ages.advance(after(1s))
+    == Ending { count: 1, position: Position { round: 50, step: 1 }, at: after(1s).wall }
+  expect ages.left(after(1s)) == max_length - 1s
+}
+
 type Seconds = Int where 1 <= it <= 5
 type Lengths = List<Seconds> where 1 <= it.size <= 3
 type Action = pass(Seconds, Seconds) | set_clock(i8) | pause | resume | snooze(Seconds)

@@ -24,6 +24,7 @@ type Command is cli.Cli =
   | pause(name: Name)  // stop the time, and hold back the rest of a chain
   | resume(name: Name)  // go on from where it was paused
   | snooze(name: Name, length: Length?)  // add time, or ring again (5m unless you say)
+  | next(name: Name)  // drop a chain's running step, and begin the following one
   | wait(name: Name, Wait)  // wait until a timer, or the current step of a chain, ends
   | list(name: Name?)  // show every timer, or just one
   | cancel(name: Name)  // stop a timer and forget it
@@ -76,6 +77,7 @@ fn run(command: Command) -> u8 {
     :pause(name) => send_order(:change(name, :pause))
     :resume(name) => send_order(:change(name, :resume))
     :snooze(name, length) => send_order(:change(name, :snooze(length else usual_snooze)))
+    :next(name) => send_order(:change(name, :next))
     :wait(name, options) => send(:wait(name, options.all))
     :list(name) => send_order(:list(name))
     :cancel(name) => send_order(:cancel(name))

@@ -22,6 +22,7 @@ type Action =
   | pause(Name)
   | resume(Name)
   | snooze(Name, Ticks)
+  | next(Name)
   | cancel(Name)
   | clear
   | wait_for(Name, is_for_all: Bool)
@@ -143,6 +144,18 @@ fn World.snooze(edit self, name: Name, ticks: Int) {
   timer.left += ticks
 }
 
+fn World.next(edit self, name: Name) {
+  can_move = @timers.get(name) is some(found)
+    and not found.is_paused
+    and not found.lengths.is_empty()
+    and found.total_steps != found.step + 1
+  if not command("next {name.name}", can_move) { return }
+
+  edit timer = @timers[name]
+  timer.step += 1
+  timer.left = timer.lengths[timer.step % timer.lengths.size]
+}
+
 fn World.wait_for(edit self, name: Name, is_for_all: Bool) {
   exit_code: Int? = match @timers.get(name) {
     none => 1
@@ -160,6 +173,7 @@ fn World.act(edit self, action: Action) {
     :pause(name) => @set_paused("pause", name, true)
     :resume(name) => @set_paused("resume", name, false)
     :snooze(name, ticks) => @snooze(name, ticks)
+    :next(name) => @next(name)
     :cancel(name) => if command("cancel {name.name}", @timers.has(name)) {
       @timers.swap_remove(name)
       for edit waiter in @waiters {

@@ -49,23 +49,27 @@ pub fn Plan.step_count(self) -> Size { @stages.size }
 
 pub fn Plan.label(self, step: Size) -> Str { @stages[step].label }
 
-spec fn Plan.length_of(self, step: Size) -> Duration {
-  @end_of(Position { step }) - @start_of(Position { step })
+pub fn Plan.length_of(self, step: Size) -> Duration {
+  @stages[step].end - if step == 0 { 0s } else { @stages[step - 1].end }
 }
 
 fn Plan.round_length(self) -> Length { @stages[@stages.size - 1].end }
 
-// Times are counted from the start of the whole chain, so a step that's noticed late can't delay
-// the ones after it.
-pub fn Plan.end_of(self, position: Position) -> Duration {
+// Times are all counted from the start of one round, so a step that's noticed late can't delay the
+// ones after it.
+pub fn Plan.end_of(self, position: Position, base_round: Size = 0) -> Duration {
   require position.step < @step_count()
 
-  @round_length() * position.round + @stages[position.step].end
+  @round_length() * (position.round - base_round) + @stages[position.step].end
 }
 
-pub spec fn Plan.start_of(self, position: Position) -> Duration {
-  @round_length() * position.round
+pub spec fn Plan.start_of(self, position: Position, base_round: Size) -> Duration {
+  @round_length() * (position.round - base_round)
     + if position.step == 0 { 0s } else { @stages[position.step - 1].end }
+}
+
+pub spec fn Plan.has(self, position: Position) -> Bool {
+  position.step < @step_count() and if @rounds is :times(count) { position.round < count }
 }
 
 // How many steps come before this one in the whole chain.
@@ -75,15 +79,17 @@ pub spec fn Plan.number_of(self, position: Position) -> Int {
 
 // The step that's in progress after this much time, if the rounds never ran out. It takes no longer
 // to find after a year than after a second.
-pub fn Plan.position_at(self, elapsed: Duration) -> Position {
+pub fn Plan.position_at(self, elapsed: Duration, base_round: Size = 0) -> Position {
   require 0s <= elapsed
   claim result.step < @step_count()
-  claim if dial.is_in_range(elapsed) { @start_of(result) <= elapsed < @end_of(result) }
+  claim if dial.is_in_range(elapsed) {
+    @start_of(result, base_round) <= elapsed < @end_of(result, base_round)
+  }
 
   into_round = elapsed % @round_length()
   step = @stages.find_where(stage => stage.end > into_round)
     else panic("the last step ends with the round")
-  Position { round: elapsed / @round_length(), step }
+  Position { round: base_round + elapsed / @round_length(), step }
 }
 
 // The position of the very last step, unless the chain never ends.
@@ -96,6 +102,13 @@ pub fn Plan.last(self) -> Position? {
 
   :times(count) = @rounds else return none
   Position { round: count - 1, step: @step_count() - 1 }
+}
+
+// Returns none for the very last step.
+pub fn Plan.following(self, position: Position) -> Position? {
+  if @last() == position { return none }
+  if position.step + 1 < @step_count() { return Position { ..position, step: position.step + 1 } }
+  Position { round: position.round + 1 }
 }
 
 pub fn Plan.previous(self, position: Position) -> Position {

@@ -21,13 +21,15 @@ pub data Hook {
   umask: Int = 0o077,  // A hook that was saved without one keeps its files private.
 }
 
-pub type Change = pause | resume | snooze(Length)
+pub type Change = pause | resume | snooze(Length) | next
 
 pub table Refusal | reason: Str {
   no_such_timer   | "there's no such timer"
   name_in_use     | "that name is in use, so cancel it first"
   has_ended       | "it has already ended"
   never_ends      | "it never ends"
+  no_next_step    | "it has no following step"
+  paused          | "it's paused, so resume it first"
   canceled        | "it was canceled"
   in_the_past     | "that time has passed"
   too_far_off     | "that's more than 1,000 years away"
@@ -147,19 +149,28 @@ pub fn Timer.change(edit self, change: Change, now: Now) {
       :pause => countdown.pause(now)
       :resume => countdown.resume(now)
       :snooze(length) => if not countdown.snooze(length, now) { fail Refusal.too_far_off }
+      :next if not countdown.has_next() => fail Refusal.no_next_step
+      :next if countdown.dial.is_paused() => fail Refusal.paused
+      :next => countdown.next(now)
     }
     :stopwatch(dial) => match change {
       :pause => dial.pause(now)
       :resume => dial.resume(now)
       :snooze(_) => fail Refusal.never_ends
+      :next => fail Refusal.no_next_step
     }
   }
 }
 
 pub spec fn Timer.allows(self, change: Change, now: Now) -> Bool {
-  :snooze(length) = change else return not @is_finished()
-  @state is :countdown(countdown)
-    and (countdown.is_finished or countdown.left(now) + length <= max_length)
+  match change {
+    :pause | :resume => not @is_finished()
+    :snooze(length) => @state is :countdown(countdown)
+      and (countdown.is_finished or countdown.left(now) + length <= max_length)
+    :next => @state is :countdown(countdown)
+      and countdown.is_running()
+      and countdown.plan.last() != countdown.position
+  }
 }
 
 // Whether this is what `change` should make of `before`.
@@ -178,6 +189,10 @@ pub spec fn Timer.is_changed_from(self, before: Timer, change: Change, now: Now)
       :snooze(length) => @state is :countdown(countdown)
         and before.state is :countdown(was)
         and countdown.is_snoozed_from(was, length, now)
+      :next => @state is :countdown(countdown)
+        and before.state is :countdown(was)
+        and countdown.is_moved_on_from(was, now)
+        and if now.is_in_range() { not @is_due(now) }
     }
 }
 
