@@ -43,7 +43,7 @@
 - A command gives up on a daemon that hasn't answered for 30 seconds.
 - If the system doesn't tell the daemon's process id, as from another PID namespace, the upgrade message says to kill `timer daemon`.
 - A command that can't read the daemon's answer doesn't advise a kill, since that daemon may be the newer one, whose timers this build can't load.
-- If an older daemon understands a command but not its acknowledgment of a missed timer, the command succeeds, and the timer is reported again.
+- A missed timer is reported once, even if it's an older daemon that found it.
 - The daemon and its lines keep the niceness and ulimits of the command that started it.
 - The daemon exits 2 seconds after it was last needed. While the disk is failing it refuses changes, but timers still end, and it stays until it has saved them.
 - If the disk fails after a change has replaced the file, the daemon undoes the change, and writes the file again as soon as it can. The command exits with 3, and says that a crash before then may bring the change back.

@@ -20,7 +20,7 @@ const retry_delay = 20ms
 type Link { connection: net.Conn, received: List<u8> = [] }
 
 // A link to a daemon, and what that said in its greeting.
-type Greeted { link: Link, missed: List<Ring>, now: Now }
+type Greeted { link: Link, missed: List<Ring>, now: Now, encoded: List<u8> }
 
 // Sends a request, and returns the last answer to it. Before that, `report` is given each ring that
 // was missed. It returns whether anyone has seen it, or else the next command gets it too.
@@ -58,23 +58,23 @@ fn first_answer(
 }
 
 fn connect_and_report(home: Home, report: fn(Ring, Now) -> Bool) -> Link {
-  Greeted { link, missed, now } = connect(home)
-  var seen = List<Ring>()
-  for ring in missed {
-    if report(ring, now) { seen.push(ring) }
+  Greeted { link, missed, now, encoded } = connect(home)
+  var seen = List<Size>()
+  for index, ring in missed {
+    if report(ring, now) { seen.push(index) }
   }
 
   if seen.is_empty() { return link }
 
   // This link is closed before the next is made. Commands that each held one while they queued for
   // another could fill the daemon, and none would get in.
-  acknowledge(link, seen)
+  acknowledge(link, protocol.acknowledgment(encoded, seen))
   connect(home).link
 }
 
 // If this is lost, the rings are only reported once more.
-fn acknowledge(take link: Link, seen: List<Ring>) {
-  _ = tasks.limit_waits(patience, () => link.ask(:order(:acknowledge(seen))))
+fn acknowledge(take link: Link, acknowledgment: [u8]) {
+  _ = tasks.limit_waits(patience, () => link.ask_encoded(acknowledgment))
 }
 
 // Racing commands may each start a daemon. All but one of those find the lock taken and exit, and
@@ -119,8 +119,9 @@ fn try_to_connect(home: Home) -> Greeted? {
     }
 
     var link = Link { connection }
-    some(:greeting(missed, now)) = link.next() else return none
-    Greeted { link, missed, now }
+    encoded = try link.next_encoded()
+    :greeting(missed, now) = decode(encoded) else return none
+    Greeted { link, missed, now, encoded }
   })
 }
 
@@ -149,22 +150,28 @@ fn last_log_line(home: Home) -> LogLine {
 }
 
 // These return none if the daemon has gone, or a time limit has run out.
-fn Link.ask(edit self, request: Request) -> Message? {
-  @connection.add(protocol.frame(bytes.encode(request))) catch _ { return none }
+fn Link.ask(edit self, request: Request) -> Message? { @ask_encoded(bytes.encode(request)) }
+
+fn Link.ask_encoded(edit self, request: [u8]) -> Message? {
+  @connection.add(protocol.frame(request)) catch _ { return none }
   answer = try @next()
   if answer == :failed(protocol.not_understood) { :failed(@upgrade_advice()) } else { answer }
 }
 
-fn Link.next(edit self) -> Message? {
+fn Link.next(edit self) -> Message? { decode(try @next_encoded()) }
+
+fn Link.next_encoded(edit self) -> List<u8>? {
   loop {
-    if protocol.take_frame(edit @received) is some(body) {
-      return bytes.try_decode<Message>(body)
-        else fail error.other("the daemon's answer makes no sense, so it may be another version")
-    }
+    if protocol.take_frame(edit @received) is some(body) { return body }
 
     chunk = @connection.next() catch _ { return none }
     @received.append(try chunk)
   }
+}
+
+fn decode(message: [u8]) -> Message {
+  bytes.try_decode<Message>(message)
+    else fail error.other("the daemon's answer makes no sense, so it may be another version")
 }
 
 // A daemon saves each change before it confirms it, so killing one loses nothing.

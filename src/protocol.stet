@@ -28,6 +28,20 @@ pub type Message is Bytes =
 // they can't change.
 pub const not_understood = "the daemon didn't understand, and may be another version"
 
+// A greeting and its acknowledgment, with each ring just as the daemon wrote it. Encoding a Ring
+// would add this build's fields, and an older daemon would then go on reporting it.
+type VerbatimMessage is Bytes = | greeting(missed: List<VerbatimRing>, Now)
+type VerbatimRequest is Bytes = | order(VerbatimOrder)
+type VerbatimOrder = | acknowledge(missed: List<VerbatimRing>)
+data VerbatimRing { fields: bytes.Unknown }
+
+// Encodes the request that acknowledges some of an encoded greeting's rings, given their indexes.
+pub fn acknowledgment(greeting: [u8], seen: [Size]) -> List<u8> {
+  some(:greeting(missed, _)) =
+    bytes.try_decode<VerbatimMessage>(greeting) else panic("it's a greeting")
+  bytes.encode(VerbatimRequest.order(:acknowledge(seen.map(index => missed[index]))))
+}
+
 pub fn frame(body: [u8]) -> List<u8> { concat([u32(body.size).be_bytes(), body]) }
 
 // Removes the first message from `received`, if all of it has arrived.

@@ -116,3 +116,31 @@ test "every kind of timer that an older build saved is kept" {
     expect shell_runs().map(run => run.line) == ["bell"]
   })
 }
+
+test "a daemon from before holds reports a missed timer once, and takes all but the new orders" {
+  on_machine(() => {
+    pid = start_odd_daemon(:predates_holds)
+    expect run_command("list").stderr.count("while the daemon was down") == 2
+    for order in ["start a 1m 1m --rounds 2 --run bell", "pause a", "resume a", "snooze a"] {
+      _ = timer(order)
+    }
+
+    report_peer(pid)
+    expect run_command("next a") == advice("Run `kill {pid}`")
+  })
+}
+
+// That build ran `start study work=25m rest=5m --rounds 2` at 2027-01-06T17:32:51Z, and saved this.
+const state_before_holds: [u8] = embed "golden/before-holds.state"
+
+test "a chain that was saved before holds runs on, and next moves it" {
+  on_machine(() => {
+    set_clock("2027-01-06T17:58:51.5Z")
+    io.make_private_folders(home_folder)
+    write_file(state_file, state_before_holds)
+    expect run_command("list study").stdout
+      == "study  running  4m left  rest, round 1 of 2, ends at 18:02:51\n"
+    expect timer("next study") == "study  running  25m left  work, round 2 of 2, ends at 18:23:51\n"
+    expect timer("wait study --all") == "study (rest, round 2 of 2) ended at 18:28:51\n"
+  })
+}
