@@ -21,7 +21,7 @@
 - A snooze is 5 minutes unless it's given a length. It leaves a paused timer paused, and turns an ended appointment into a countdown.
 - A snooze on a running or paused chain puts off the end of its step, and all that follows. Only on a held chain does it go back to the step that has just ended.
 - A paused timer or a held chain keeps the daemon running, as a stopwatch does.
-- `--hold-after` takes one label, which has to match exactly, and holds after every step that has it. A step with no label can't be named.
+- `--hold-after` takes one label, which has to match exactly, and holds after every step that has it. A step with no label can't be named. With `--hold-after`, giving any option twice exits with 2, so that a second label isn't silently ignored.
 - `next` acts on the chain as it is when the command arrives. A step whose time is already up rings first, so if the chain doesn't hold there, it's the following step that's dropped.
 - If a paused timer has no following step, `next` gives that as its reason, since resuming wouldn't help.
 - An appointment can be paused, and is then late by as long as the pause lasted.

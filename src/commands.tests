@@ -51,6 +51,10 @@ test "a mistaken command line starts nothing" {
       "start tea 600y 600y",
       "start tea 3m --rounds 0",
       "start tea 3m --rounds 2 --forever",
+      "start study work=25m rest=5m --hold-after lunch",
+      "start study work=25m rest=5m --hold --hold-after rest",
+      "start study work=25m rest=5m --hold-after work --hold-after rest",
+      "start study work=25m 5m --hold-after ''",
       "at lunch noon",
       "snooze tea 0s",
       "stopwatch 'a\nb'",

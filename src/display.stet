@@ -43,7 +43,7 @@ fn Display.row(self, timer: Timer) -> List<Text> {
 
   var row: List<Text> = [
     timer.name,
-    if timer.is_paused() { "paused" } else { "running" },
+    if timer.is_held() { "held" } else if timer.is_paused() { "paused" } else { "running" },
     @reading(timer),
   ]
   if timer.state is :countdown(countdown) {
@@ -57,13 +57,17 @@ fn Display.row(self, timer: Timer) -> List<Text> {
 // A countdown is rounded up, so that it only reads 0s when it has ended.
 fn Display.reading(self, timer: Timer) -> Text {
   match timer.state {
-    :countdown(countdown) => "{length_text(countdown.left(@now).round_up(1s))} left"
+    :countdown(countdown) => {
+      left = countdown.coming().map(coming => countdown.plan.length_of(coming.step))
+        else countdown.left(@now)
+      "{length_text(left.round_up(1s))} left"
+    }
     :stopwatch(dial) => "{length_text(dial.reading(@now))} elapsed"
   }
 }
 
 fn Display.notes(self, countdown: Countdown) -> List<Text> {
-  var notes = step_notes(countdown.plan, countdown.position)
+  var notes = step_notes(countdown.plan, countdown.coming() else countdown.position)
   if countdown.dial.clock is :wall { notes.push("appointment") }
   if countdown.is_running() {
     notes.push("ends at {@clock_time(@now.wall + countdown.left(@now))}")

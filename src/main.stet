@@ -23,8 +23,8 @@ type Command is cli.Cli =
   | stopwatch(name: Name)  // start a stopwatch
   | pause(name: Name)  // stop the time, and hold back the rest of a chain
   | resume(name: Name)  // go on from where it was paused
-  | snooze(name: Name, length: Length?)  // add time, or ring again (5m unless you say)
-  | next(name: Name)  // drop a chain's running step, and begin the following one
+  | snooze(name: Name, length: Length?)  // add time, or ring again if ended or held (default 5m)
+  | next(name: Name)  // begin a chain's next step, and drop any that's running
   | wait(name: Name, Wait)  // wait until a timer, or the current step of a chain, ends
   | list(name: Name?)  // show every timer, or just one
   | cancel(name: Name)  // stop a timer and forget it
@@ -36,10 +36,16 @@ type Steps = List<Text> where it.size > 0
 data Start {
   rounds: RoundCount?,  // go through the steps this many times
   endless: Bool,        // go through the steps until it's canceled
+  hold: Bool,           // after each step, wait for `timer next`
+  hold_after: Text?,    // wait only after the steps with this label
   run: Text?,           // a shell line to run when each step ends
-} where rounds is none or not endless, "--rounds and --forever don't go together"
+}
+  where rounds is none or not endless, "--rounds and --forever don't go together",
+    hold_after is none or not hold, "--hold and --hold-after don't go together"
 
-Start is cli.Cli { endless as "--forever", run as "--run LINE" }
+Start is cli.Cli {
+  endless as "--forever", hold_after as "--hold-after LABEL", run as "--run LINE"
+}
 
 data At {
   run: Text?,  // a shell line to run at that time
@@ -71,7 +77,7 @@ fn main() -> u8 {
 
 fn run(command: Command) -> u8 {
   match command {
-    :start(name, steps, options) => start(name, :countdown(read_plan(steps, options)), options.run)
+    :start(name, steps, options) => start(name, read_chain(steps, options), options.run)
     :at(name, time, options) => start(name, :appointment(read_moment(time)), options.run)
     :stopwatch(name) => start(name, :stopwatch, none)
     :pause(name) => send_order(:change(name, :pause))
@@ -87,6 +93,21 @@ fn run(command: Command) -> u8 {
       0
     }
   }
+}
+
+fn read_chain(words: [Text], options: Start) -> Kind {
+  plan = read_plan(words, options)
+  if options.hold { return :holding(plan, :every_step) }
+
+  label = options.hold_after else return :countdown(plan)
+
+  // Otherwise the last of several labels would be used, and the chain would run past the others.
+  _ = cli.read<Command>("timer", reject_repeats: true)
+  if label.is_empty() or plan.find(label) is none {
+    fail cli.invalid("timer", "no step has the label {label}")
+  }
+
+  :holding(plan, :labeled(label))
 }
 
 fn read_plan(words: [Text], options: Start) -> Plan {

@@ -20,6 +20,13 @@ pub Plan is Bytes
 // A step in one of the rounds. Both count from 0.
 pub data Position { round: Size = 0, step: Size = 0 }
 
+pub fn Position.is_before(self, other: Position) -> Bool {
+  @round < other.round or (@round == other.round and @step < other.step)
+}
+
+// The steps after which a chain waits for `next`.
+pub type Hold = every_step | labeled(Text)
+
 // Returns none if there are no steps, or if together they're too long.
 pub fn Plan.of(steps: [Step], rounds: Rounds) -> Plan? {
   claim if result is some(plan) {
@@ -48,6 +55,15 @@ pub fn Plan.once(length: Length) -> Plan {
 pub fn Plan.step_count(self) -> Size { @stages.size }
 
 pub fn Plan.label(self, step: Size) -> Str { @stages[step].label }
+
+// The first step of a round that has this label, from `from` on.
+pub fn Plan.find(self, label: Str, from: Size = 0) -> Size? {
+  for step in from..@step_count() {
+    if @label(step) == label { return step }
+  }
+
+  none
+}
 
 pub fn Plan.length_of(self, step: Size) -> Duration {
   @stages[step].end - if step == 0 { 0s } else { @stages[step - 1].end }
@@ -109,6 +125,37 @@ pub fn Plan.following(self, position: Position) -> Position? {
   if @last() == position { return none }
   if position.step + 1 < @step_count() { return Position { ..position, step: position.step + 1 } }
   Position { round: position.round + 1 }
+}
+
+// After its very last step a chain has ended, and so isn't held.
+pub spec fn Plan.holds_after(self, position: Position, hold: Hold?) -> Bool {
+  @has(position) and @last() != position and match hold {
+    none => false
+    some(:every_step) => true
+    some(:labeled(label)) => @label(position.step) == label
+  }
+}
+
+// The first step that the chain holds after, from `from` on.
+pub fn Plan.first_hold(self, from: Position, hold: Hold?) -> Position? {
+  require from.step < @step_count()
+  claim if result is some(first) { @holds_after(first, hold) and not first.is_before(from) }
+  claim every later: Position {
+    if @holds_after(later, hold) and not later.is_before(from) {
+      result is some(first) and not later.is_before(first)
+    }
+  }
+
+  first = match try hold {
+    :every_step => from
+    :labeled(label) => if @find(label, from.step) is some(step) {
+      Position { ..from, step }
+    } else {
+      Position { round: from.round + 1, step: try @find(label) }
+    }
+  }
+
+  if @last() is some(last) and not first.is_before(last) { none } else { first }
 }
 
 pub fn Plan.previous(self, position: Position) -> Position {

@@ -2,7 +2,7 @@
 import bytes { Bytes }
 import ./countdown { Countdown, Ending }
 import ./dial { Dial, Now, is_in_range, max_length }
-import ./plan { Length, Plan, Position }
+import ./plan { Hold, Length, Plan, Position }
 
 pub type Name = Text where is_name(it), "can't be blank, or have control characters"
 
@@ -10,8 +10,9 @@ pub fn is_name(text: Str) -> Bool {
   not text.is_blank() and not text.chars.any(c => c.is_unsafe_to_print())
 }
 
-// What to start.
-pub type Kind = countdown(Plan) | appointment(Moment) | stopwatch
+// What to start. A chain that holds is a case of its own, so that a daemon from before holds can't
+// read the order, and can still read one for any other chain.
+pub type Kind = countdown(Plan) | holding(Plan, Hold) | appointment(Moment) | stopwatch
 
 // A shell line to run at each ending, with the folder, variables and umask of its terminal.
 pub data Hook {
@@ -59,6 +60,7 @@ pub fn Timer.start(name: Name, serial: Size, kind: Kind, hook: Hook?, now: Now) 
 
   state: State = match kind {
     :countdown(plan) => :countdown(Countdown.start(plan, now))
+    :holding(plan, hold) => :countdown(Countdown.start(plan, now, hold))
     :appointment(due) if due <= now.wall => fail Refusal.in_the_past
     :appointment(due) => :countdown(Countdown.appointment(due, now) else fail Refusal.too_far_off)
     :stopwatch => :stopwatch(Dial.start(:steady, 0s, now))
@@ -78,11 +80,17 @@ pub spec fn Timer.is_started_as(self, name: Name, kind: Kind, hook: Hook?, now: 
     and @ending_count == 0
     and not @is_finished()
     and not @is_paused()
+    and not @is_held()
     and (if now.is_in_range() { @dial().reading(now) == 0s })
     and match kind {
-      :countdown(plan) => @state is :countdown(countdown)
+      :countdown(plan) | :holding(plan, _) => @state is :countdown(countdown)
         and countdown.dial.clock is :steady
         and countdown.plan == plan
+        and (if kind is :holding(_, hold) {
+          countdown.hold == hold
+        } else {
+          countdown.hold is none
+        })
         and countdown.position == Position {}
       :appointment(due) => @state is :countdown(countdown)
         and countdown.plan.last() == countdown.position
@@ -95,6 +103,8 @@ pub spec fn Timer.is_started_as(self, name: Name, kind: Kind, hook: Hook?, now: 
 
 pub fn Timer.is_finished(self) -> Bool { @state is :countdown(countdown) and countdown.is_finished }
 
+pub fn Timer.is_held(self) -> Bool { @state is :countdown(countdown) and countdown.is_held }
+
 fn Timer.dial(self) -> Dial {
   match @state {
     :countdown(countdown) => countdown.dial
@@ -106,7 +116,7 @@ pub fn Timer.is_paused(self) -> Bool { @dial().is_paused() }
 
 // Whether it's running on the steady clock.
 pub fn Timer.is_counting(self) -> Bool {
-  @dial().clock is :steady and not @is_paused() and not @is_finished()
+  @dial().clock is :steady and not @is_paused() and not @is_finished() and not @is_held()
 }
 
 // The time until it next ends, if it will.
@@ -123,6 +133,7 @@ pub fn Timer.due_in(self, now: Now) -> Duration? {
 pub spec fn Timer.is_due(self, now: Now) -> Bool {
   @state is :countdown(countdown)
     and not countdown.is_finished
+    and not countdown.is_held
     and not countdown.dial.is_paused()
     and countdown.left(now) <= 0s
 }
@@ -132,7 +143,7 @@ pub fn Timer.change(edit self, change: Change, now: Now) {
   claim if succeeds { @is_changed_from(old self, change, now) }
   claim if fails { self == old self }
   claim if (old self).dial().clock is :steady { @dial().clock is :steady }
-  claim if change is :pause and not (old self).is_finished() {
+  claim if change is :pause and not (old self).is_finished() and not (old self).is_held() {
     succeeds
       and @is_paused()
       and every later: Now { @dial().reading(later) == (old self).dial().reading(now) }
@@ -144,6 +155,7 @@ pub fn Timer.change(edit self, change: Change, now: Now) {
   }
 
   if @is_finished() and change is not :snooze(_) { fail Refusal.has_ended }
+  if @is_held() and change is :pause | :resume { return }
   match edit @state {
     :countdown(countdown) => match change {
       :pause => countdown.pause(now)
@@ -166,10 +178,10 @@ pub spec fn Timer.allows(self, change: Change, now: Now) -> Bool {
   match change {
     :pause | :resume => not @is_finished()
     :snooze(length) => @state is :countdown(countdown)
-      and (countdown.is_finished or countdown.left(now) + length <= max_length)
+      and (countdown.is_finished or countdown.is_held or countdown.left(now) + length <= max_length)
     :next => @state is :countdown(countdown)
-      and countdown.is_running()
-      and countdown.plan.last() != countdown.position
+      and (countdown.is_held
+        or (countdown.is_running() and countdown.plan.last() != countdown.position))
   }
 }
 
@@ -179,6 +191,7 @@ pub spec fn Timer.is_changed_from(self, before: Timer, change: Change, now: Now)
     and @ending_count == before.ending_count
     and @last_ending == before.last_ending
     and match change {
+      :pause | :resume if before.is_held() => self == before
       :pause => @is_paused()
         and @is_at_same_step(before)
         and every later: Now { @dial().reading(later) == before.dial().reading(now) }
@@ -226,7 +239,7 @@ pub fn Timer.advance(edit self, now: Now) -> Ring? {
     self == old self
   }
 
-  claim if (old self).is_paused() { result is none }
+  claim if (old self).is_paused() or (old self).is_held() { result is none }
 
   :countdown(countdown) = edit @state else return none
   ending = try countdown.advance(now)

@@ -126,7 +126,9 @@ test "a daemon from before holds reports a missed timer once, and takes all but 
     }
 
     report_peer(pid)
-    expect run_command("next a") == advice("Run `kill {pid}`")
+    order =
+      each("next a", "start b 1m 1m --hold", "start b x=1m 1m --hold-after x", "start b 1m --hold")
+    expect run_command(order) == advice("Run `kill {pid}`")
   })
 }
 
