@@ -87,6 +87,7 @@ fn describe(ring: Ring, is_missed: Bool) -> List<(Text, Text)> {
     ("TIMER_COUNT", "{ring.ending.count}"),
     ("TIMER_ENDED_AT", time.format(ring.ending.at)),
     ("TIMER_MISSED", if is_missed { "1" } else { "0" }),
+    ("TIMER_HELD", if countdown.is_held { "1" } else { "0" }),
   ]
 }
 

@@ -37,7 +37,7 @@ test "next drops the running step without a ring, and later steps follow from it
 
     expect waiter.wait_for_exit(1s) == 0
     expect waiter.stdout() == "study (rest, round 1 of 2) ended at 08:15:00\n"
-    expect lines_told(["COUNT"]) == ["1"]
+    expect lines_told(["COUNT", "HELD"]) == ["1 0"]
     expect timer("wait study --all") == "study (rest, round 2 of 2) ended at 08:45:00\n"
   })
 }
@@ -108,7 +108,7 @@ test "a held chain waits for next, whatever pauses and resumes it" {
     }
 
     expect timer("next study") == "study  running  5m left  rest, round 1 of 2, ends at 09:05:00\n"
-    expect lines_told(["STEP"]) == ["work"]
+    expect lines_told(["STEP", "HELD"]) == ["work 1"]
   })
 }
 
@@ -125,7 +125,7 @@ test "a snooze on a held chain runs the step that has just ended again" {
     wait_until("08:32")
     expect timer("next study") == "study  running  5m left  rest, round 1 of 2, ends at 08:37:00\n"
     wait(5m - 1s)
-    expect lines_told(["STEP", "ROUND", "COUNT"]) == ["work 1 1", "work 1 1"]
+    expect lines_told(["STEP", "ROUND", "COUNT", "HELD"]) == ["work 1 1 1", "work 1 1 1"]
   })
 }
 
@@ -164,15 +164,15 @@ test "a held chain is canceled as a paused one is" {
 
 test "a plain countdown isn't held" {
   from_eight(() => {
-    _ = timer("start tea 3m --hold")
+    _ = timer("start tea 3m --hold --run bell")
     wait_until("08:03")
-    expect timer("list") == "tea  ended  at 08:03:00\n"
+    expect timer("list") == "tea  ended  at 08:03:00\n" and lines_told(["HELD"]) == ["0"]
   })
 }
 
 test "a chain holds after every step that has the label, and runs through the others" {
   from_eight(() => {
-    _ = timer("start a x=1m y=2m x=3m z=4m --rounds 2 --hold-after x")
+    _ = timer("start a x=1m y=2m x=3m z=4m --rounds 2 --hold-after x --run bell")
     for row in [
       "2m left  y, round 1",
       "4m left  z, round 1",
@@ -185,6 +185,7 @@ test "a chain holds after every step that has the label, and runs through the ot
     }
 
     expect timer("wait a --all") == "a (z, round 2 of 2) ended at 08:28:00\n"
+    expect lines_told(["STEP", "HELD"]).join(", ") == "x 1, y 0, x 1, z 0, x 1, y 0, x 1, z 0"
   })
 }
 
@@ -202,6 +203,6 @@ test "while the daemon is down, a chain goes only as far as its first hold" {
     reboot(24h)
     move_clock(each(0s, -48h, 48h))
     expect timer("list") == listed.stdout
-    expect lines_told(["COUNT", "MISSED"]) == ["2 1"]
+    expect lines_told(["COUNT", "MISSED", "HELD"]) == ["2 1 1"]
   })
 }
