@@ -1,9 +1,9 @@
 import ./instants { after }
 import ./plan { Rounds, Step }
 
-fn chain(lengths: [Length], rounds: Rounds) -> Countdown {
+fn chain(lengths: [Length], rounds: Rounds, hold: Hold? = none) -> Countdown {
   steps = lengths.map(length => Step { label: "", length })
-  Countdown.start(Plan.of(steps, rounds) else panic("the steps are short"), after(0s))
+  Countdown.start(Plan.of(steps, rounds) else panic("the steps are short"), after(0s), hold)
 }
 
 test "a countdown ends once, on time, however the clock is set" {
@@ -46,6 +46,23 @@ test "a step has its full length, however much time has been skipped" {
   expect ages.advance(after(1s))
     == Ending { count: 1, position: Position { round: 50, step: 1 }, at: after(1s).wall }
   expect ages.left(after(1s)) == max_length - 1s
+}
+
+test "a chain holds at its first hold, however late it's looked at" {
+  var blink = chain([1us, 1us], :endless, :every_step)
+  expect blink.advance(after(max_length))
+    == Ending { count: 1, position: Position {}, at: after(1us).wall }
+  expect blink.advance(after(max_length * 2)) is none
+  expect blink.coming() == Position { step: 1 }
+}
+
+test "a held chain's snooze may be longer than the whole chain" {
+  var short = chain([1s, 1s], :times(2), :every_step)
+  _ = short.advance(after(1m))
+  expect short.snooze(1h, after(1m)) and short.advance(after(1h)) is none
+  expect short.advance(after(2h))
+    == Ending { count: 1, position: Position {}, at: after(1h + 1m).wall }
+  expect short.coming() == Position { step: 1 }
 }
 
 type Seconds = Int where 1 <= it <= 5

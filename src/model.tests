@@ -15,7 +15,10 @@ type Name = tea | egg
 type Ticks = Int where 1 <= it <= 3
 type Shift = Int where -3 <= it <= 3
 type Lengths = List<Ticks> where 1 <= it.size <= 2
-type Kind = chain(Lengths, rounds: Ticks?) | appointment(Shift) | stopwatch
+
+// A step's label is its length, so several steps may share one.
+type Holding = nowhere | everywhere | after(Ticks)
+type Kind = chain(Lengths, rounds: Ticks?, Holding) | appointment(Shift) | stopwatch
 
 type Action =
   | start(Name, Kind)
@@ -37,16 +40,21 @@ data Timer {
   // A stopwatch has no lengths, and what it has left goes down from 0.
   lengths: List<Int> = [],
   total_steps: Int? = none,
+  holding: Holding = :nowhere,
+  // If the chain is held, these are of the coming step.
   step: Int = 0,
   left: Int = 0,
   is_appointment: Bool = false,
   is_paused: Bool = false,
+  is_held: Bool = false,
   has_ended: Bool = false,
 }
 
+fn Timer.length(self) -> Int { @lengths[@step % @lengths.size] }
+
 // Returns how many steps ended.
 fn Timer.pass(edit self, ticks: Int, shift: Int) -> Int {
-  if @is_paused or @has_ended { return 0 }
+  if @is_paused or @is_held or @has_ended { return 0 }
   @left -= ticks + if @is_appointment { shift } else { 0 }
 
   var ended = 0
@@ -55,8 +63,9 @@ fn Timer.pass(edit self, ticks: Int, shift: Int) -> Int {
     if @total_steps == @step + 1 {
       @has_ended = true
     } else {
+      @is_held = @holding is :everywhere or (@holding is :after(label) and label == @length())
       @step += 1
-      @left += @lengths[@step % @lengths.size]
+      @left = @length() + if @is_held { 0 } else { @left }
     }
   }
 
@@ -65,6 +74,7 @@ fn Timer.pass(edit self, ticks: Int, shift: Int) -> Int {
 
 fn Timer.row(self) -> Text {
   if @has_ended { return "ended" }
+  if @is_held { return "held {@left}" }
   "{if @is_paused { "paused" } else { "running" }} {@left}"
 }
 
@@ -77,6 +87,8 @@ data World {
   // Each step that has ended, and whether that was during downtime.
   endings: List<(Text, Bool)> = [],
   unreported: List<Text> = [],
+  // A timer's name, for each time that it has become held.
+  holds: List<Text> = [],
 }
 
 fn World.pass(edit self, ticks: Int, shift: Int, is_down: Bool) {
@@ -89,6 +101,7 @@ fn World.pass(edit self, ticks: Int, shift: Int, is_down: Bool) {
     if ended == 0 { continue }
 
     for _ in 0..ended { @endings.push((name.name, is_down)) }
+    if timer.is_held { @holds.push(name.name) }
     if is_down { @unreported.push(name.name) }
     for edit waiter in @waiters {
       if waiter.name == name and (timer.has_ended or not waiter.is_for_all) {
@@ -107,13 +120,26 @@ fn command(arguments: Str, is_allowed: Bool) -> Bool {
 fn World.start(edit self, name: Name, kind: Kind) {
   is_free = @timers.get(name)?.has_ended else true
   match kind {
-    :chain(lengths, rounds) => {
-      steps = lengths.map(length => "{tick * length}").join(" ")
+    :chain(lengths, rounds, holding) => {
+      steps = lengths.map(length => "{length}={tick * length}").join(" ")
       repeat = if rounds is some(count) { "--rounds {count}" } else { "--forever" }
-      if not command("start {name.name} {steps} {repeat} --run bell", is_free) { return }
+      hold = match holding {
+        :nowhere => ""
+        :everywhere => "--hold"
+        :after(label) => "--hold-after {label}"
+      }
+
+      order = "start {name.name} {steps} {repeat} {hold} --run bell"
+      if holding is :after(label) and not lengths.has(label) {
+        expect run_command(order).exit_code == 2
+        return @start(name, :chain(lengths, rounds, :after(lengths[lengths.size - 1])))
+      }
+
+      if not command(order, is_free) { return }
       @timers[name] = Timer {
         lengths: lengths.map(length => Int(length)),
         total_steps: rounds.map(count => count * lengths.size),
+        holding,
         left: lengths[0],
       }
     }
@@ -127,7 +153,8 @@ fn World.start(edit self, name: Name, kind: Kind) {
 }
 
 fn World.set_paused(edit self, word: Str, name: Name, is_paused: Bool) {
-  if command("{word} {name.name}", @timers.get(name)?.has_ended == false) {
+  if command("{word} {name.name}", @timers.get(name)?.has_ended == false)
+      and not @timers[name].is_held {
     @timers[name].is_paused = is_paused
   }
 }
@@ -141,6 +168,10 @@ fn World.snooze(edit self, name: Name, ticks: Int) {
     timer = Timer { ..timer, left: 0, is_appointment: false, has_ended: false }
   }
 
+  if timer.is_held {
+    timer = Timer { ..timer, step: timer.step - 1, left: 0, is_held: false }
+  }
+
   timer.left += ticks
 }
 
@@ -148,12 +179,13 @@ fn World.next(edit self, name: Name) {
   can_move = @timers.get(name) is some(found)
     and not found.is_paused
     and not found.lengths.is_empty()
-    and found.total_steps != found.step + 1
+    and (found.is_held or found.total_steps != found.step + 1)
   if not command("next {name.name}", can_move) { return }
 
   edit timer = @timers[name]
-  timer.step += 1
-  timer.left = timer.lengths[timer.step % timer.lengths.size]
+  if not timer.is_held { timer.step += 1 }
+  timer.is_held = false
+  timer.left = timer.length()
 }
 
 fn World.wait_for(edit self, name: Name, is_for_all: Bool) {
@@ -228,6 +260,9 @@ fn World.compare(edit self) {
     )
   )
   expect heard.sorted() == @endings.sorted()
+
+  told_of_holds = shell_runs().filter(run => run.variables["TIMER_HELD"] == "1")
+  expect told_of_holds.map(run => run.variables["TIMER_NAME"]).sorted() == @holds.sorted()
 }
 
 fn World.compare_waiters(self) {
@@ -241,6 +276,20 @@ test "the whole program agrees with a plain model" (tea: Kind, egg: Kind, action
     world.start(:tea, tea)
     world.start(:egg, egg)
     for action in actions {
+      world.act(action)
+      world.compare()
+      world.compare_waiters()
+    }
+  })
+}
+
+// A run above may never reach a hold, so these begin at one.
+test "a held chain agrees with the model" (lengths: Lengths, label: Ticks, actions: Actions) {
+  on_machine(() => {
+    var world = World { wall: Clock.now() }
+    world.start(:tea, :chain(lengths, 3, :everywhere))
+    world.start(:egg, :chain(lengths, none, :after(label)))
+    for action in [Action.pass(3), :pass(3)] + actions {
       world.act(action)
       world.compare()
       world.compare_waiters()

@@ -206,3 +206,24 @@ test "while the daemon is down, a chain goes only as far as its first hold" {
     expect lines_told(["COUNT", "MISSED", "HELD"]) == ["2 1 1"]
   })
 }
+
+test "whatever fails, a chain stops at its hold, and a next that's confirmed moves it by one step" {
+  from_eight(() => {
+    _ = timer("start a 1m 2m 3m --hold")
+    reboot(1h)
+    result = simulate(() => run_command("next a"))
+    reboot(1h)
+    listed = run_command("list").stdout
+    expect listed == "a  held  3m left  step 3 of 3\n"
+      or (result.exit_code != 0 and listed == "a  held  2m left  step 2 of 3\n")
+  })
+}
+
+test "if two terminals say next to a held chain, one begins the coming step and one drops it" {
+  from_eight(() => {
+    _ = timer("start a 1s 2m 3m --hold --run bell")
+    wait(2s)
+    simulate(only: [], () => { _ = tasks.map_index(2, _ => timer("next a")) })
+    expect timer("list").contains("step 3 of 3, ends at") and shell_runs().size == 1
+  })
+}
