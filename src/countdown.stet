@@ -103,13 +103,13 @@ pub spec fn Countdown.is_caught_up_from(self, before: Countdown, ending: Ending,
     and @hold == before.hold
     and ending.position.step < @plan.step_count()
     and @has_passed_no_hold(before)
-    and @is_held == @plan.holds_after(ending.position, @hold)
     and if before.is_in_range(now) {
       overdue = @dial.reading(now) - @end_of(ending.position)
 
       // No step is passed before its time, and nothing overdue is left behind.
       overdue >= 0s
         and ending.at == now.wall - overdue
+        and @is_held == @plan.holds_after(ending.position, @hold)
         and ending.count >= 1
         and ending.count == @plan.number_of(ending.position) - @plan.number_of(before.position) + 1
         and if @is_finished {

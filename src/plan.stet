@@ -30,9 +30,9 @@ pub type Hold = every_step | labeled(Text)
 // Returns none if there are no steps, or if together they're too long.
 pub fn Plan.of(steps: [Step], rounds: Rounds) -> Plan? {
   claim if result is some(plan) {
-    plan.rounds == rounds
-      and plan.step_count() == steps.size
-      and every i in 0..steps.size { plan.length_of(i) == steps[i].length }
+    plan.rounds == rounds and plan.step_count() == steps.size and every i in 0..steps.size {
+      plan.length_of(i) == steps[i].length and plan.label(i) == steps[i].label
+    }
   }
 
   if steps.is_empty() { return none }
@@ -167,4 +167,11 @@ pub fn Plan.previous(self, position: Position) -> Position {
 
 pub fn Plan.steps_between(self, from: Position, to: Position) -> Int {
   (to.round - from.round) * @step_count() + to.step - from.step
+}
+
+// The claims about holds use `is_before`, as their code does, so this checks it another way.
+pub proof fn follows_the_numbering(plan: Plan, first: Position, second: Position) {
+  require plan.has(first), plan.has(second)
+
+  claim first.is_before(second) == (plan.number_of(first) < plan.number_of(second))
 }

@@ -154,6 +154,13 @@ pub fn Timer.change(edit self, change: Change, now: Now) {
     @is_paused()
   }
 
+  // Only `next` takes a chain to another step, and nothing changes where it holds.
+  claim if (old self).state is :countdown(was) {
+    @state is :countdown(countdown)
+      and countdown.hold == was.hold
+      and (change is :next or countdown.position == was.position)
+  }
+
   if @is_finished() and change is not :snooze(_) { fail Refusal.has_ended }
   if @is_held() and change is :pause | :resume { return }
   match edit @state {
