@@ -1,5 +1,5 @@
 import ./instants { after }
-import ./plan { Plan }
+import ./plan { Plan, Step }
 
 // Tea ends after 3 minutes and eggs after 7.
 fn breakfast() -> Board {
@@ -35,6 +35,15 @@ test "a paused timer or a stopwatch is never due, but remains to be timed" {
   }
 
   expect board.next_due_in(after(1h)) is none and board.has_anything_to_time()
+}
+
+test "a held chain is never due, and needs no saves, but remains to be timed" {
+  var board = Board.new()
+  plan = Plan.of([Step { label: "", length: 1m }], :endless) else panic("a minute is short")
+  _ = board.apply(:start("a", :holding(plan, :every_step), none), after(0s))
+  _ = board.advance(after(1h))
+  expect board.next_due_in(after(2h)) is none and not board.is_counting()
+  expect board.has_anything_to_time()
 }
 
 test "clear forgets only the timers that have ended" {

@@ -158,6 +158,18 @@ def large_loads_are_served():
         assert finish(waiter)[0].startswith("crowd ended at")
 
 
+def the_longest_chain_holds_through_a_kill():
+    steps = [*["1us"] * 100_000, "stop=1us", "last=1h"]
+    timer("start", "long", *steps, "--forever", "--hold-after", "stop")
+    eventually(lambda: "held" in timer("list", "long"), "the chain wasn't held")
+    kill_daemon()
+    assert timer("list", "long") == "long  held  1h left  last, round 1\n"
+    assert timer("next", "long").startswith("long  running  1h left  last, round 1,")
+    timer("next", "long")
+    eventually(lambda: "held" in timer("list", "long"), "the chain wasn't held again")
+    assert timer("cancel", "long") == "long is canceled, with 1h left\n"
+
+
 def a_daemon_that_runs_out_of_files_stays():
     kill_daemon()
     finish(begin_with_64_files("start", "queue", "1h"))
@@ -276,6 +288,7 @@ try:
     bad_callers_hold_nobody_up()
     a_daemon_that_does_not_understand_is_named()
     large_loads_are_served()
+    the_longest_chain_holds_through_a_kill()
     a_daemon_that_runs_out_of_files_stays()
     waiters_that_come_back_get_only_half_the_files()
     orders_get_through_a_crowd_that_comes_back(has_missed_timer=False)
