@@ -11,6 +11,7 @@ Build it with `stet build -o timer`, and put `timer` on your PATH.
     timer wait tea                  # returns when it ends
 
     timer start study work=25m rest=5m --rounds 4    # or --forever
+    timer next study                # drops the running step, and begins the following one
     timer at dentist 14:30          # or 9:30, or "2030-06-04 14:30"
     timer stopwatch run
     timer list
@@ -18,6 +19,23 @@ Build it with `stet build -o timer`, and put `timer` on your PATH.
     timer clear                     # forgets the timers that have ended
 
 `wait` on a chain returns at the end of the current step, or with `--all` at the end of the last. Commands exit with 1 if they're refused or the timer that they wait for is canceled, 2 for a mistake in the command line, and 3 for any other trouble.
+
+## Going at your own pace
+    timer start study work=25m rest=5m --rounds 4 --hold    # or --hold-after rest
+    timer list                      # study  held  5m left  rest, round 1 of 4
+    timer snooze study 3m           # 3 more minutes of work, and then it's held again
+    timer next study                # begins the rest
+
+With `--hold`, a step that ends rings as usual, and the chain is then **held**: the coming step doesn't begin until you say `next`. `--hold-after LABEL` holds only after the steps with that label, in every round. It has to be a label that some step has, and the two options don't go together. After its very last step a chain has ended, so `--hold` does nothing to a plain countdown.
+
+`next` begins a held chain's coming step. On any running chain, it drops the running step and begins the following one, without holding. Either way that step gets its full length, and later ones follow from it. A dropped step doesn't ring, and isn't counted. `next` is refused for a timer that's paused, has ended or has no following step.
+
+While a chain is held:
+- Its row shows the coming step, with its full length.
+- `snooze` runs the step that has just ended again, for the snooze's length. It rings again, and the chain is held again.
+- `pause` and `resume` succeed and change nothing.
+- `wait` waits for the next ring, or with `--all` the last.
+- It hasn't ended, so `clear` leaves it, its name is in use and the daemon keeps running. `cancel` forgets it.
 
 ## When a timer ends
 Its `--run` line is given to `/bin/sh` in the folder where you started the timer. Its output goes to the log. It gets that terminal's umask, its basic variables, such as PATH and DISPLAY (src/hook.stet lists them), and these:
@@ -29,13 +47,16 @@ Its `--run` line is given to `/bin/sh` in the folder where you started the timer
 | `TIMER_ENDED_AT` | When it ended, in UTC |
 | `TIMER_MISSED` | 1 if that was during downtime, or else 0 |
 | `TIMER_COUNT` | How many steps have ended since the line last ran, which may be many after downtime |
+| `TIMER_HELD` | 1 if that ending left the chain held, or else 0 |
 
-Timers go on while the daemon is down, or the machine is asleep or off. Your next command reports any that ended meanwhile, and their lines are run. Nothing starts the daemon at boot, so put `timer list` in your login script to have timers ring after one.
+Timers go on while the daemon is down, or the machine is asleep or off, though a chain goes only as far as its first hold. Your next command reports any that ended meanwhile, and their lines are run. Nothing starts the daemon at boot, so put `timer list` in your login script to have timers ring after one.
 
 The socket, the saved timers and the log are in `$XDG_STATE_HOME/timer`, or else `~/.local/state/timer`.
 
 ## Upgrading
 Replace `timer` with the new build. The old daemon goes on while it has a timer, even a paused one. If it doesn't understand a command, that command exits with 3 and tells you to run `kill PID`, with the daemon's process id. Do that, and try again. The new daemon has all your timers, and a paused one has just the time that it had.
+
+A daemon from before holds says that to `--hold`, `--hold-after` and `next`. The chains that it saved go on as before, and `next` works on them.
 
 Interrupt any `timer wait` from before the upgrade first, or it may start the old daemon again. A daemon that was started with SIGTERM ignored needs `kill -9`, which is just as safe.
 
@@ -56,12 +77,18 @@ The proofs about time are for lengths and dates of up to a few thousand years. T
 
 **Orders**
 - The daemon refuses an order just when the rules say so, or it can't be saved. A new timer is the one that was asked for, and runs from its beginning.
-- A pause keeps exactly the time that a countdown or a stopwatch had, a resume goes on from there, and a snooze adds exactly its length. No step of a paused timer ends.
+- A pause keeps exactly the time that a countdown or a stopwatch had, a resume goes on from there, and a snooze adds exactly its length, or runs a step that has just ended for that long again. No step of a paused timer ends.
 - An order leaves alone every timer that it doesn't name, except that `clear` forgets the ended ones. One that's refused changes none of the daemon's timers.
 - The daemon looks for timers whose time is up after a request arrives, and carries it out as of that same instant.
 
+**Holds**
+- However late the daemon looks, and whatever the clocks read, it begins no step that's past a hold. A chain is held just if the step that ended is one that it holds after, and isn't its very last. Nothing in a held chain ends.
+- No order but `next` takes a chain to another step, and none changes where it holds. A pause or a resume leaves a held chain exactly as it was.
+- `next` moves a chain on by exactly one step, which gets its full length. It counts no ending, queues no line and leaves that chain with nothing due.
+- Reading the two options, a held chain's row, `TIMER_HELD`, loading a held chain after a crash or a reboot, and that an older daemon turns the new orders down, are only tested.
+
 **Endings**
-- When the daemon looks, a timer rings just if it's running and its time is up, and the ring has the right step, time and count. Looking late passes no step early, leaves none overdue and moves no later one. That it looks on time is only tested.
+- When the daemon looks, a timer rings just if it's running and its time is up, and the ring has the right step, time and count. Looking late passes no step early, and up to the first hold it leaves none overdue and moves no later one. That it looks on time is only tested.
 - A ring is marked as missed just if it's found at the daemon's first look, or 5 seconds or more after its last. It's then kept until a command acknowledges it. Printing it is only tested.
 - Each ring of a timer that has a `--run` line queues that line, and no order takes it off the queue. Starting it, and trying again, are only tested.
 - An unfinished timer has no ring for a waiter until a step ends, or with `--all` the last. After a ring, the daemon holds no waiter whose wait is over. Accepting a waiter, what reaches it and waking it at a cancel are only tested.
