@@ -31,7 +31,9 @@ pub type Hold = every_step | labeled(Text)
 pub fn Plan.of(steps: [Step], rounds: Rounds) -> Plan? {
   claim if result is some(plan) {
     plan.rounds == rounds and plan.step_count() == steps.size and every i in 0..steps.size {
-      plan.length_of(i) == steps[i].length and plan.label(i) == steps[i].label
+      plan.end_of(Position { step: i }) - plan.start_of(Position { step: i }, 0) == steps[i].length
+        and plan.length_of(i) == steps[i].length
+        and plan.label(i) == steps[i].label
     }
   }
 
