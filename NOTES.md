@@ -14,9 +14,13 @@
 11. A chain never passes a hold until I say `next`, however late the daemon looks, and through any crash, reboot or change of the clock.
 12. `next` moves a chain on by exactly one step, which gets its full length, and never makes anything ring.
 13. An older daemon never takes a chain that should hold for an ordinary one.
+14. A rename never changes a timer's time, its step, or whether it's running, paused, held or ended.
+15. A rename never takes the name of another timer that hasn't ended.
 
 ## Other rules
-- A name can't be blank or have control characters. It can be used again once its timer has ended or been canceled.
+- A name can't be blank or have control characters. It can be used again once its timer has ended, or been canceled or renamed.
+- A waiter stays with its timer through a rename, even if its daemon dies, and never passes to another timer that takes the old name. It prints the name that the timer has when it wakes, unless the timer has been snoozed or forgotten since it rang.
+- An ending from before a rename keeps the old name in its report as a missed timer, and in a line that's still queued.
 - An ended timer stays listed until it's cleared, canceled or replaced. Waiting for it returns at once.
 - A snooze is 5 minutes unless it's given a length. It leaves a paused timer paused, and turns an ended appointment into a countdown.
 - A snooze on a running or paused chain puts off the end of its step, and all that follows. Only on a held chain does it go back to the step that has just ended.
