@@ -7,6 +7,7 @@ import ./timer { Change, Hook, Kind, Name, Refusal, Ring, Ticket, Timer }
 pub type Order =
   | start(Name, Kind, Hook?)
   | change(Name, Change)
+  | rename(from: Name, to: Name)
   | cancel(Name)
   | list(Name?)
   | clear
@@ -36,8 +37,8 @@ pub fn Board.apply(edit self, order: Order, now: Now) -> List<Timer> {
     @missed.has(ring) or (order is :acknowledge(shown) and shown.has(ring))
   }
 
-  // Only a cancel removes a timer that hasn't finished, and no order touches one that it doesn't
-  // name.
+  // No order removes or touches a timer that hasn't finished, unless it's the one that the order is
+  // about. So a rename never takes such a timer's name.
   claim every name: Name {
     if (old @timers).get(name) is some(timer)
         and not timer.is_finished()
@@ -63,6 +64,19 @@ pub fn Board.apply(edit self, order: Order, now: Now) -> List<Timer> {
     } else {
       fails
     }
+    :rename(from, to) => if (old @timers).get(from) is some(before) {
+      is_free = if (old @timers).get(to) is some(other) { other.is_finished() }
+      succeeds == (is_free or from == to)
+        and if from == to {
+          self == old self
+        } else if succeeds {
+          not @timers.has(from)
+            and @timers.get(to) is some(timer)
+            and timer.is_renamed_from(before, to)
+        }
+    } else {
+      fails
+    }
     :cancel(name) => succeeds == (old @timers).has(name) and not @timers.has(name)
     :list(name) => self == old self and succeeds == if name is some(one) { @timers.has(one) }
     :clear => succeeds and every _, timer in @timers { not timer.is_finished() }
@@ -72,7 +86,7 @@ pub fn Board.apply(edit self, order: Order, now: Now) -> List<Timer> {
   // It does nothing to the other timers either, except that a clear forgets the finished ones.
   claim every name: Name {
     order.names(name)
-      or (order is :start(started, _, _) and started == name)
+      or (order is :start(taken, _, _) | :rename(_, taken) and taken == name)
       or (order is :clear and not @timers.has(name))
       or @timers.get(name) == (old @timers).get(name)
   }
@@ -85,7 +99,7 @@ pub fn Board.apply(edit self, order: Order, now: Now) -> List<Timer> {
 
   match order {
     :start(name, kind, hook) => {
-      if @timers.get(name) is some(timer) and not timer.is_finished() { fail Refusal.name_in_use }
+      if @is_in_use(name) { fail Refusal.name_in_use }
       @timers[name] = Timer.start(name, @timers_started, kind, hook, now)
       @timers_started += 1
       [@timers[name]]
@@ -93,6 +107,16 @@ pub fn Board.apply(edit self, order: Order, now: Now) -> List<Timer> {
     :change(name, change) => {
       edit timer = @timers.get(name) else fail Refusal.no_such_timer
       timer.change(change, now)
+      [timer]
+    }
+    :rename(from, to) => {
+      var timer = @timers.get(from) else fail Refusal.no_such_timer
+      if from == to { return [timer] }
+      if @is_in_use(to) { fail Refusal.name_in_use }
+
+      timer.rename(to)
+      @timers.swap_remove(from)
+      @timers[to] = timer
       [timer]
     }
     :cancel(name) => [@timers.swap_remove(name) else fail Refusal.no_such_timer]
@@ -110,8 +134,12 @@ pub fn Board.apply(edit self, order: Order, now: Now) -> List<Timer> {
   }
 }
 
+fn Board.is_in_use(self, name: Name) -> Bool {
+  @timers.get(name) is some(timer) and not timer.is_finished()
+}
+
 spec fn Order.names(self, name: Name) -> Bool {
-  self is :change(named, _) | :cancel(named) and named == name
+  self is :change(named, _) | :rename(named, _) | :cancel(named) and named == name
 }
 
 // Ends every step whose time is up, and returns the rings in the order that they were due.

@@ -81,6 +81,19 @@ pub fn set_clock(to: Str) {
   move_clock((time.parse(to) else panic("it's a valid time")) - Clock.now())
 }
 
+pub fn from_eight(scene: fn()) {
+  on_machine(() => {
+    set_clock("2030-06-04T08:00:00Z")
+    scene()
+  })
+}
+
+// Commands take a few milliseconds, so this goes a little past the minute.
+pub fn wait_until(minute: Str) {
+  gap = (time.parse("2030-06-04T{minute}:00.2Z") else panic("it's a valid time")) - Clock.now()
+  wait(gap, jumps: gap / 1s + 1)  // The daemon would take longer jumps for downtime.
+}
+
 pub fn daemon_is_running() -> Bool {
   main_host().run_function(() => {
     _ = io.lock("/home/ann/.local/state/timer/", 0s) catch e { return e.reason is :busy }
@@ -123,4 +136,9 @@ pub fn shell_runs() -> List<ShellRun> {
   }
 
   runs
+}
+
+// These variables, for each line that has run.
+pub fn lines_told(names: [Str]) -> List<Text> {
+  shell_runs().map(run => names.map(name => run.variables["TIMER_{name}"]).join(" "))
 }

@@ -27,6 +27,7 @@ type Command is cli.Cli =
   | next(name: Name)  // begin a chain's next step, and drop any that's running
   | wait(name: Name, Wait)  // wait until a timer, or the current step of a chain, ends
   | list(name: Name?)  // show every timer, or just one
+  | rename(old: Name, new: Name)  // give a timer another name
   | cancel(name: Name)  // stop a timer and forget it
   | clear  // forget the timers that have ended
   | daemon  // run the daemon, which the other commands do for you
@@ -86,6 +87,7 @@ fn run(command: Command) -> u8 {
     :next(name) => send_order(:change(name, :next))
     :wait(name, options) => send(:wait(name, options.all))
     :list(name) => send_order(:list(name))
+    :rename(from, to) => send_order(:rename(from, to))
     :cancel(name) => send_order(:cancel(name))
     :clear => send_order(:clear)
     :daemon => {

@@ -1,30 +1,13 @@
 // Chains that go at their user's pace.
 import tasks
-import time
 import server/scenarios { main_host, move_clock, run_command, start_command, wait }
-import ./machine { daemon_is_running, on_machine, reboot, refusal, set_clock, shell_runs, timer }
+import ./machine {
+  daemon_is_running, from_eight, lines_told, reboot, refusal, shell_runs, timer, wait_until,
+}
 
 with scenarios
 
 const study = "start study work=25m rest=5m --run bell"
-
-fn from_eight(scene: fn()) {
-  on_machine(() => {
-    set_clock("2030-06-04T08:00:00Z")
-    scene()
-  })
-}
-
-// Commands take a few milliseconds, so this goes a little past the minute.
-fn wait_until(minute: Str) {
-  gap = (time.parse("2030-06-04T{minute}:00.2Z") else panic("it's a valid time")) - Clock.now()
-  wait(gap, jumps: gap / 1s + 1)  // The daemon would take longer jumps for downtime.
-}
-
-// These variables, for each line that has run.
-fn lines_told(names: [Str]) -> List<Text> {
-  shell_runs().map(run => names.map(name => run.variables["TIMER_{name}"]).join(" "))
-}
 
 test "next drops the running step without a ring, and later steps follow from it" {
   from_eight(() => {

@@ -227,6 +227,17 @@ spec fn Timer.is_at_same_step(self, other: Timer) -> Bool {
   }
 }
 
+pub fn Timer.rename(edit self, name: Name) {
+  claim @is_renamed_from(old self, name)
+
+  @name = name
+}
+
+// Whether this is `before` under another name, with its time, its step and all else as they were.
+pub spec fn Timer.is_renamed_from(self, before: Timer, name: Name) -> Bool {
+  self == Timer { ..before, name }
+}
+
 // Whether the numbers are small enough for arithmetic on times to be exact.
 pub spec fn Timer.is_in_range(self, now: Now) -> Bool {
   match @state {
