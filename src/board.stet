@@ -221,19 +221,34 @@ pub fn Board.ticket(self, name: Name, is_for_whole_chain: Bool) -> Ticket {
 
 // Returns none while the ticket's holder has to go on waiting.
 pub fn Board.ring_for(self, ticket: Ticket) -> Ring? {
-  claim if @recent.ring_for(ticket) is some(ring) {
+  claim if @timer_for(ticket) is some(timer) {
+    succeeds and result == (timer.ring_for(ticket) else @recent.ring_for(ticket))
+  } else if @recent.ring_for(ticket) is some(ring) {
     succeeds and result == ring
-  } else if @timers.get(ticket.name) is some(timer) and timer.serial == ticket.serial {
-    succeeds and result == timer.ring_for(ticket)
   } else {
     fails
   }
 
-  if @recent.ring_for(ticket) is some(ring) { return ring }
+  // The timer is asked first, since a ring that was kept has the name that the timer had then.
+  timer = @timer_for(ticket) else return @recent.ring_for(ticket) else fail Refusal.canceled
+  timer.ring_for(ticket) else @recent.ring_for(ticket)
+}
 
-  timer = @timers.get(ticket.name) else fail Refusal.canceled
-  if timer.serial != ticket.serial { fail Refusal.canceled }
-  timer.ring_for(ticket)
+fn Board.timer_for(self, ticket: Ticket) -> read Timer? {
+  // It's found whatever it's called now, and no other timer is taken for it.
+  claim if result is some(found) {
+    found.id() == ticket.timer_id() and any _, timer in @timers { timer == found }
+  } else {
+    every _, timer in @timers { timer.id() != ticket.timer_id() }
+  }
+
+  // Only a timer that has been renamed needs a search.
+  if @timers.get(ticket.name) is some(timer) and timer.id() == ticket.timer_id() { return timer }
+  for _, timer in @timers {
+    if timer.id() == ticket.timer_id() { return timer }
+  }
+
+  none
 }
 
 pub fn Board.next_due_in(self, now: Now) -> Duration? {

@@ -84,6 +84,13 @@ test "a ticket is for one timer, and not for the next of its name" {
   expect board.ring_for(ticket) fails Refusal.canceled
 }
 
+// A waiter can meet another board if the folder is removed, and serials then begin again.
+test "a ticket isn't for another board's timer that has the same serial" {
+  var board = Board.new()
+  _ = board.apply(:start("toast", :countdown(Plan.once(1m)), none), after(0s))
+  expect board.ring_for(breakfast().ticket("eggs", false)) fails Refusal.canceled
+}
+
 test "a forgotten timer's ring is kept for 10 minutes from when it was found" {
   var board = breakfast()
   ticket = board.ticket("tea", false)

@@ -8,7 +8,7 @@ import ./timer { Name, Ring, Ticket }
 // stay for good.
 const kept_for = 10m
 
-// The key is the timer's name and serial.
+// The key is the timer's id.
 pub type RecentRings { latest: Map<(Name, Size), Kept> = Map() }
 
 data Kept { ring: Ring, since: Moment }
@@ -19,12 +19,10 @@ pub fn RecentRings.new() -> RecentRings { RecentRings {} }
 
 pub fn RecentRings.add(edit self, rings: [Ring], now: Now) {
   @latest.retain((_, kept) => now.steady - kept.since <= kept_for)
-  for ring in rings {
-    @latest[(ring.timer.name, ring.timer.serial)] = Kept { ring, since: now.steady }
-  }
+  for ring in rings { @latest[ring.timer.id()] = Kept { ring, since: now.steady } }
 }
 
 pub fn RecentRings.ring_for(self, ticket: Ticket) -> Ring? {
-  kept = try @latest.get((ticket.name, ticket.serial))
+  kept = try @latest.get(ticket.timer_id())
   kept.ring.timer.ring_for(ticket)
 }

@@ -1,7 +1,7 @@
 // Giving a timer another name.
 import tasks
-import server/scenarios { run_command, wait }
-import ./machine { from_eight, lines_told, reboot, refusal, timer, wait_until }
+import server/scenarios { run_command, start_command, wait }
+import ./machine { from_eight, latest_daemon, lines_told, reboot, refusal, timer, wait_until }
 
 with scenarios
 
@@ -91,6 +91,63 @@ test "an ended timer can be renamed and then snoozed, and its old name is free" 
     expect timer("rename tea brew") == "brew  ended  at 08:03:00\n"
     expect timer("snooze brew 1m") == "brew  running  1m left  ends at 08:06:00\n"
     expect timer("start tea 2m") == "tea  running  2m left  ends at 08:07:00\n"
+  })
+}
+
+test "a waiter stays with its timer through renames and kills, whatever takes the old name" {
+  from_eight(() => {
+    _ = timer("start t 10s")
+    first = start_command(each("wait t", "wait t --all"))
+    wait(1s)
+    _ = timer("rename t psta")
+    second = start_command("wait psta")
+    wait(1s)
+    _ = timer("rename psta pasta")
+    for name in ["t", "psta"] { _ = timer("start {name} 2s") }
+    if each(false, true) { latest_daemon().signal(:kill) }
+
+    wait(7.5s)
+    expect first.exit_code() is none and second.exit_code() is none
+    for waiter in [first, second] {
+      expect waiter.wait_for_exit(1s) == 0 and waiter.stdout() == "pasta ended at 08:00:10\n"
+    }
+  })
+}
+
+test "a cancel under the new name wakes a waiter, and one under the old name doesn't" {
+  from_eight(() => {
+    _ = timer("start t 1m")
+    waiter = start_command("wait t")
+    wait(1s)
+    for order in ["rename t pasta", "stopwatch t", "cancel t"] { _ = timer(order) }
+    wait(1s)
+    expect waiter.exit_code() is none
+    _ = timer("cancel pasta")
+    expect waiter.wait_for_exit(100ms) == 1 and waiter.stderr() == "timer: it was canceled\n"
+  })
+}
+
+test "a wait for a timer that was renamed after it ended shows the new name" {
+  from_eight(() => {
+    _ = timer("start tea 1s")
+    wait(2s)
+    _ = timer("rename tea brew")
+    expect timer(each("wait brew", "wait brew --all")) == "brew ended at 08:00:01\n"
+  })
+}
+
+test "a waiter that's out of touch gets a renamed timer's ring, whatever became of the timer" {
+  from_eight(() => {
+    _ = timer("start t 10s")
+    waiter = start_command(each("wait t", "wait t --all"))
+    wait(1s)
+    waiter.signal(:stop)
+    latest_daemon().signal(:kill)
+    for order in ["rename t tea", "stopwatch t"] { _ = timer(order) }
+    wait(20s)
+    _ = timer(each("list", "clear", "cancel tea", "snooze tea", "rename t tea"))
+    waiter.signal(:cont)
+    expect waiter.wait_for_exit(100ms) == 0 and waiter.stdout() == "tea ended at 08:00:10\n"
   })
 }
 

@@ -42,6 +42,8 @@ pub type Timer {
   pub readonly name: Name,
   pub readonly state: State,
   pub readonly hook: Hook?,
+  // The name that it was started with, if it has been renamed.
+  pub readonly first_name: Name? = none,
   // Tells it from earlier and later timers of the same name.
   pub readonly serial: Size,
   // How many steps have ended in all, and the latest of them.
@@ -100,6 +102,9 @@ pub spec fn Timer.is_started_as(self, name: Name, kind: Kind, hook: Hook?, now: 
       :stopwatch => @state is :stopwatch(dial) and dial.clock is :steady
     }
 }
+
+// What its waiters know it by, which a rename doesn't change.
+pub fn Timer.id(self) -> (Name, Size) { (@first_name else @name, @serial) }
 
 pub fn Timer.is_finished(self) -> Bool { @state is :countdown(countdown) and countdown.is_finished }
 
@@ -217,7 +222,7 @@ pub spec fn Timer.is_changed_from(self, before: Timer, change: Change, now: Now)
 }
 
 spec fn Timer.is_same_timer(self, other: Timer) -> Bool {
-  @name == other.name and @serial == other.serial and @hook == other.hook
+  @name == other.name and @id() == other.id() and @hook == other.hook
 }
 
 spec fn Timer.is_at_same_step(self, other: Timer) -> Bool {
@@ -230,12 +235,13 @@ spec fn Timer.is_at_same_step(self, other: Timer) -> Bool {
 pub fn Timer.rename(edit self, name: Name) {
   claim @is_renamed_from(old self, name)
 
+  @first_name = @first_name else @name
   @name = name
 }
 
 // Whether this is `before` under another name, with its time, its step and all else as they were.
 pub spec fn Timer.is_renamed_from(self, before: Timer, name: Name) -> Bool {
-  self == Timer { ..before, name }
+  self == Timer { ..before, name, first_name: @first_name } and @id() == before.id()
 }
 
 // Whether the numbers are small enough for arithmetic on times to be exact.
@@ -277,16 +283,18 @@ pub spec fn Ring.follows(self, before: Timer, now: Now) -> Bool {
     and countdown.is_caught_up_from(was, @ending, now)
 }
 
-// What a waiter is waiting for. It still means the same after the daemon has been restarted.
+// What a waiter is waiting for. It still means the same after the daemon has been restarted or the
+// timer renamed, so its name is the one that the timer was started with.
 pub data Ticket { name: Name, serial: Size, endings_seen: Size, is_for_whole_chain: Bool }
+
+pub fn Ticket.timer_id(self) -> (Name, Size) { (@name, @serial) }
 
 // A timer that's already finished gives a ticket for its last ending, so the wait is over at once.
 pub fn Timer.ticket(self, is_for_whole_chain: Bool) -> Ticket {
   claim succeeds
     == (@state is :countdown(it_ends) and not (is_for_whole_chain and it_ends.plan.last() is none))
   claim if succeeds {
-    result.name == @name
-      and result.serial == @serial
+    result.timer_id() == @id()
       and result.is_for_whole_chain == is_for_whole_chain
       and (@is_finished() or result.endings_seen == @ending_count)
   }
@@ -295,7 +303,8 @@ pub fn Timer.ticket(self, is_for_whole_chain: Bool) -> Ticket {
   if is_for_whole_chain and countdown.plan.rounds is :endless { fail Refusal.never_ends }
 
   endings_seen = if countdown.is_finished { 0 } else { @ending_count }
-  Ticket { name: @name, serial: @serial, endings_seen, is_for_whole_chain }
+  (name, serial) = @id()
+  Ticket { name, serial, endings_seen, is_for_whole_chain }
 }
 
 pub fn Timer.ring_for(self, ticket: Ticket) -> Ring? {
