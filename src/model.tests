@@ -26,6 +26,7 @@ type Action =
   | resume(Name)
   | snooze(Name, Ticks)
   | next(Name)
+  | rename(from: Name, to: Name)
   | cancel(Name)
   | clear
   | wait_for(Name, is_for_all: Bool)
@@ -188,6 +189,17 @@ fn World.next(edit self, name: Name) {
   timer.left = timer.length()
 }
 
+fn World.rename(edit self, from: Name, to: Name) {
+  is_free = from == to or (@timers.get(to)?.has_ended else true)
+  if not command("rename {from.name} {to.name}", @timers.has(from) and is_free) { return }
+
+  timer = @timers.swap_remove(from) else panic("it was there")
+  @timers[to] = timer
+  for edit waiter in @waiters {
+    if waiter.name == from { waiter.name = to }
+  }
+}
+
 fn World.wait_for(edit self, name: Name, is_for_all: Bool) {
   exit_code: Int? = match @timers.get(name) {
     none => 1
@@ -206,6 +218,7 @@ fn World.act(edit self, action: Action) {
     :resume(name) => @set_paused("resume", name, false)
     :snooze(name, ticks) => @snooze(name, ticks)
     :next(name) => @next(name)
+    :rename(from, to) => @rename(from, to)
     :cancel(name) => if command("cancel {name.name}", @timers.has(name)) {
       @timers.swap_remove(name)
       for edit waiter in @waiters {
@@ -290,6 +303,21 @@ test "a held chain agrees with the model" (lengths: Lengths, label: Ticks, actio
     world.start(:tea, :chain(lengths, 3, :everywhere))
     world.start(:egg, :chain(lengths, none, :after(label)))
     for action in [Action.pass(3), :pass(3)] + actions {
+      world.act(action)
+      world.compare()
+      world.compare_waiters()
+    }
+  })
+}
+
+// Both names are in use as those runs begin, so this begins with a rename that succeeds.
+test "a renamed timer agrees with the model" (first: Kind, second: Kind, actions: Actions) {
+  on_machine(() => {
+    var world = World { wall: Clock.now() }
+    world.start(:tea, first)
+    for is_for_all in [false, true] { world.wait_for(:tea, is_for_all) }
+    world.compare_waiters()
+    for action in [Action.rename(:tea, :egg), :start(:tea, second)] + actions {
       world.act(action)
       world.compare()
       world.compare_waiters()
