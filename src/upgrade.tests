@@ -146,3 +146,25 @@ test "a chain that was saved before holds runs on, and next moves it" {
     expect timer("wait study --all") == "study (rest, round 2 of 2) ended at 18:28:51\n"
   })
 }
+
+// The last build that had no rename ran `start t 1h` just before 2027-01-07T04:19:39Z, and saved
+// this.
+const state_before_rename: [u8] = embed "golden/before-rename.state"
+
+test "an older daemon turns a rename down, and its timer can be renamed once it's killed" {
+  on_machine(() => {
+    set_clock("2027-01-07T04:29:39.2Z")
+    io.make_private_folders(home_folder)
+    write_file(state_file, state_before_rename)
+    pid = start_odd_daemon(each(:misunderstands, :predates_holds))
+    _ = run_command("list")  // This takes any reports, so that the rename connects only once.
+    report_peer(pid)
+    expect run_command("rename t bread") == advice("Run `kill {pid}`")
+
+    process_with_pid(pid).signal(:term)
+    expect timer("rename t bread") == "bread  running  50m left  ends at 05:19:38\n"
+    latest_daemon().signal(:kill)
+    wait(10m)
+    expect timer("list") == "bread  running  40m left  ends at 05:19:38\n"
+  })
+}

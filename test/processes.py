@@ -170,6 +170,16 @@ def the_longest_chain_holds_through_a_kill():
     assert timer("cancel", "long") == "long is canceled, with 1h left\n"
 
 
+def the_longest_chain_keeps_the_longest_name_through_a_kill():
+    name = "n" * 131_071  # Linux allows no longer argument.
+    timer("start", "long", *["1h"] * 100_000)
+    renamed = timer("pause", "long").replace("long", name)
+    assert timer("rename", "long", name) == renamed
+    kill_daemon()
+    assert timer("list", name) == renamed
+    timer("cancel", name)
+
+
 def a_daemon_that_runs_out_of_files_stays():
     kill_daemon()
     finish(begin_with_64_files("start", "queue", "1h"))
@@ -289,6 +299,7 @@ try:
     a_daemon_that_does_not_understand_is_named()
     large_loads_are_served()
     the_longest_chain_holds_through_a_kill()
+    the_longest_chain_keeps_the_longest_name_through_a_kill()
     a_daemon_that_runs_out_of_files_stays()
     waiters_that_come_back_get_only_half_the_files()
     orders_get_through_a_crowd_that_comes_back(has_missed_timer=False)
