@@ -47,6 +47,14 @@ pub fn Board.apply(edit self, order: Order, now: Now) -> List<Timer> {
     }
   }
 
+  // Whatever the two names are, a rename loses no unfinished timer, and none of its time.
+  claim if order is :rename(_, _) {
+    every _, before in old @timers {
+      before.is_finished()
+        or any _, timer in @timers { timer.id() == before.id() and timer.state == before.state }
+    }
+  }
+
   // An order is refused only for a reason, and otherwise does to its timer just what it says.
   claim match order {
     :start(name, kind, hook) => {
