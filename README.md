@@ -15,10 +15,16 @@ Build it with `stet build -o timer`, and put `timer` on your PATH.
     timer at dentist 14:30          # or 9:30, or "2030-06-04 14:30"
     timer stopwatch run
     timer list
-    timer cancel run
+    timer rename run jog            # gives it another name
+    timer cancel jog
     timer clear                     # forgets the timers that have ended
 
 `wait` on a chain returns at the end of the current step, or with `--all` at the end of the last. Commands exit with 1 if they're refused or the timer that they wait for is canceled, 2 for a mistake in the command line, and 3 for any other trouble.
+
+## Renaming
+`timer rename OLD NEW` works on any timer, whether it's running, paused, held or ended, and prints its row. The timer keeps its time, its step and round, where it holds, its `--run` line and its waiters. Later endings show NEW, and OLD is free for another timer.
+
+It's refused if NEW belongs to another timer that hasn't ended. One that has ended is replaced, as it would be by `start`. Renaming a timer to its own name changes nothing.
 
 ## Going at your own pace
     timer start study work=25m rest=5m --rounds 4 --hold    # or --hold-after rest
@@ -42,7 +48,7 @@ Its `--run` line is given to `/bin/sh` in the folder where you started the timer
 
 | Variable | Value |
 |-|-|
-| `TIMER_NAME` | The timer's name |
+| `TIMER_NAME` | The timer's name when it ended |
 | `TIMER_STEP`, `TIMER_ROUND` | The label of the step that ended, and its round, from 1 |
 | `TIMER_ENDED_AT` | When it ended, in UTC |
 | `TIMER_MISSED` | 1 if that was during downtime, or else 0 |
@@ -56,7 +62,7 @@ The socket, the saved timers and the log are in `$XDG_STATE_HOME/timer`, or else
 ## Upgrading
 Replace `timer` with the new build. The old daemon goes on while it has a timer, even a paused one. If it doesn't understand a command, that command exits with 3 and tells you to run `kill PID`, with the daemon's process id. Do that, and try again. The new daemon has all your timers, and a paused one has just the time that it had.
 
-A daemon from before holds says that to `--hold`, `--hold-after` and `next`. The chains that it saved go on as before, and `next` works on them.
+A daemon from before holds says that to `--hold`, `--hold-after` and `next`. The chains that it saved go on as before, and `next` works on them. A daemon from before `rename` says it to that command, and the timers that it saved can be renamed afterwards.
 
 Interrupt any `timer wait` from before the upgrade first, or it may start the old daemon again. A daemon that was started with SIGTERM ignored needs `kill -9`, which is just as safe.
 
@@ -86,6 +92,11 @@ The proofs about time are for lengths and dates of up to a few thousand years. T
 - No order but `next` takes a chain to another step, and none changes where it holds. A pause or a resume leaves a held chain exactly as it was.
 - `next` moves a chain on by exactly one step, which gets its full length. It counts no ending, queues no line and leaves that chain with nothing due.
 - Reading the two options, a held chain's row, `TIMER_HELD`, loading a held chain after a crash or a reboot, and that an older daemon turns the new orders down, are only tested.
+
+**Renaming**
+- A rename changes nothing of a timer but its name: not its time, its step, where it holds, its line, or whether it's running, paused, held or ended. The old name is then free, unless it's also the new one, and then nothing changes.
+- It never takes the name of another timer that hasn't ended, and loses no such timer. It's refused only for that, for an unknown name, or because it can't be saved.
+- What a waiter knows its timer by survives a rename, and the timer is found by it under any name. That no two timers are known by the same thing, the name that a waiter or a line is given, and renaming across an upgrade, are only tested.
 
 **Endings**
 - When the daemon looks, a timer rings just if it's running and its time is up, and the ring has the right step, time and count. Looking late passes no step early, and up to the first hold it leaves none overdue and moves no later one. That it looks on time is only tested.
