@@ -77,45 +77,52 @@ An older build can't read a newer one's timers. It calls the state file damaged 
 ## What's proved
 The proofs about time are for lengths and dates of up to a few thousand years. They take the system's clocks, locks and files to work as they should.
 
+Below, an *order* is what any command but `wait` asks of the daemon, and a *waiter* is a running `timer wait`. The daemon *looks* when it checks the timers against the clock, and a timer *rings* when the daemon finds that one of its steps has ended.
+
 **Clocks**
 - The wall clock has no part in a countdown's remaining time or a stopwatch's reading, except to measure a reboot. A new appointment's remaining time is the distance to it on that clock.
-- A reboot adds what the wall clock says has passed since the last save, or the new uptime if that's more. Noticing a reboot, and saving again each minute and when the clock is set, are only tested.
+- Across a reboot, a running countdown or stopwatch moves on by what the wall clock says has passed since the last save, or by the time since booting if that's more. Noticing a reboot, and saving again each minute and when the clock is set, are only tested.
 
 **Orders**
 - The daemon refuses an order just when the rules say so, or it can't be saved. A new timer is the one that was asked for, and runs from its beginning.
 - A pause keeps exactly the time that a countdown or a stopwatch had, a resume goes on from there, and a snooze adds exactly its length, or runs a step that has just ended for that long again. No step of a paused timer ends.
 - An order leaves alone every timer that it doesn't name, except that `clear` forgets the ended ones. One that's refused changes none of the daemon's timers.
-- The daemon looks for timers whose time is up after a request arrives, and carries it out as of that same instant.
+- When an order arrives, the daemon first rings any timer whose time is up, and then carries out the order as of that same instant.
 
 **Holds**
 - However late the daemon looks, and whatever the clocks read, it begins no step that's past a hold. A chain is held just if the step that ended is one that it holds after, and isn't its very last. Nothing in a held chain ends.
 - No order but `next` takes a chain to another step, and none changes where it holds. A pause or a resume leaves a held chain exactly as it was.
-- `next` moves a chain on by exactly one step, which gets its full length. It counts no ending, queues no line and leaves that chain with nothing due.
+- `next` moves a chain on by exactly one step, which gets its full length. It makes nothing ring, and runs no line.
 - Reading the two options, a held chain's row, `TIMER_HELD`, loading a held chain after a crash or a reboot, and that an older daemon turns the new orders down, are only tested.
 
 **Renaming**
 - A rename changes nothing of a timer but its name: not its time, its step, where it holds, its line, or whether it's running, paused, held or ended. The old name is then free, unless it's also the new one, and then nothing changes.
 - It never takes the name of another timer that hasn't ended, and loses no such timer. It's refused only for that, for an unknown name, or because it can't be saved.
-- What a waiter knows its timer by survives a rename, and the timer is found by it under any name. That no two timers are known by the same thing, the name that a waiter or a line is given, and renaming across an upgrade, are only tested.
+- The name that a waiter or a line is given, and renaming across an upgrade, are only tested.
 
 **Endings**
-- When the daemon looks, a timer rings just if it's running and its time is up, and the ring has the right step, time and count. Looking late passes no step early, and up to the first hold it leaves none overdue and moves no later one. That it looks on time is only tested.
-- A ring is marked as missed just if it's found at the daemon's first look, or 5 seconds or more after its last. It's then kept until a command acknowledges it. Printing it is only tested.
+- When the daemon looks, a timer rings just if it's running and its time is up, and the ring has the right step, time and count. If it looks late, it ends all the steps whose time is up, as far as the first hold, and no others. Later steps keep their times. That it looks on time is only tested.
+- A ring counts as missed just if the daemon has only now started, or hasn't looked for 5 seconds or more. It's then kept until a command says that it has printed it. That the command really has is only tested.
 - Each ring of a timer that has a `--run` line queues that line, and no order takes it off the queue. Starting it, and trying again, are only tested.
-- An unfinished timer has no ring for a waiter until a step ends, or with `--all` the last. After a ring, the daemon holds no waiter whose wait is over. Accepting a waiter, what reaches it and waking it at a cancel are only tested.
-- No order changes the rings that are kept for waiters whose daemon has died. Keeping the right ones, giving them only to those waiters, and reconnecting are only tested.
+
+**Waiters**
+- An unfinished timer has no ring of its own for a waiter until a step ends, or with `--all` the last. After a ring, the daemon answers every waiter whose wait is over.
+- A waiter's timer is still found after a rename.
+- The daemon keeps recent rings for waiters that lost touch with it, and no order changes those. That it keeps the right ones is only tested.
+- It isn't proved that a waiter never gets the wrong ring, whether another timer's or an old one that was kept. That's only tested, and it can happen if the folder that holds the timers is removed during the wait (see REVIEWS.md).
+- Accepting a waiter, what it prints, waking it at a cancel and reconnecting are only tested.
 
 **Saving**
 - The daemon confirms a change only after saving it, and what's saved decodes to the same timers.
-- After a ring or a failed save, it takes the file to be out of date until a save succeeds. That it then tries again, and what a command says about a failed save, are only tested.
+- After a ring or a failed save, it treats the file as out of date until a save succeeds. That it then tries again, and what a command says about a failed save, are only tested.
 
 **The daemon**
-- It listens and loads the timers only after it has taken the lock. That racing commands end up with one daemon is only tested.
+- It listens and loads the timers only after it has taken a lock. That this lock keeps other daemons out for as long as it runs, and that racing commands end up with one daemon, are only tested.
 - Once it has started, it doesn't exit while a timer is unfinished, a command is connected, a line is queued or the file is out of date, unless it crashes, is killed or finds its folder gone or replaced. That it does exit is only tested.
 - Nothing in the program asks for a signal to be sent, to a daemon or any other process. The process id that's looked up for the upgrade message is one that the system reported, and is above 0. The message, that the daemon outlives the command, and that killing it keeps an older build's timers, are only tested.
 
 ## What's checked as it runs
-Every command checks that the folder is yours and closed to others, and both ends of each connection check that the other is the same user. It's proved that those checks compare what the system reports, and that the folder isn't opened, a caller greeted or a daemon's greeting accepted unless they pass. The tests fake the other user, and none runs as one.
+Every command checks that the folder is yours and closed to others, and both ends of each connection check that the other is the same user. It's proved that those checks compare what the system reports, and that the folder isn't opened, a caller greeted or a daemon's greeting accepted unless they pass. That it's the right folder and connection that are checked is only tested. The tests fake the other user, and none runs as one.
 
 ## What's only tested
 The jobs named above, and everything else: reading the command line, passing requests and answers over the socket, loading the saved timers, the text that's printed, starting the daemon, giving up on it, and sharing out its open files.
