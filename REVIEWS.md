@@ -42,3 +42,54 @@ These follow from README.md or NOTES.md, so they aren't counted as bugs. I saw e
 - 2,000 timers, 1,000 missed at once, a chain of 100,000 steps, and an endless one of 1 microsecond. No command that I timed took a second.
 
 Not tried: setting the real clock, a real reboot or suspend, a full disk, and another user.
+
+## 2027-01-07, at 8794986
+A second look at the same code, where the review above didn't go. Three more bugs. The first loses a timer, but is rare, and the others only repeat a message. The two above are still open.
+
+### Bugs
+**1. If the folder is removed while its daemon is busy, the old timers come back, and a new one can be lost.** Begin with no state folder, in an empty working folder.
+
+    T=$(date -d '+5 sec' +%T)
+    for i in $(seq 200); do timer at old$i $T --run 'touch rang'; done
+    until [ -e rang ]; do :; done
+    rm -rf "$XDG_STATE_HOME/timer"; timer start new 1h; timer pause new
+    sleep 2; timer list       # new  paused  1h left
+    kill PID                  # the new daemon's, as for an upgrade
+    timer list
+
+- Right answer: only `new  paused  1h left`. NOTES.md says that no crash undoes a command that has said it's done (rule 5), that a kill for an upgrade loses no timer (rule 9), and that removing the folder "forgets every timer".
+- What it did: `new` was gone, with no warning, and the 200 old timers were listed. That was so in 10 runs of 10, and also with 500 timers. With 100 or fewer it was so in none of 40.
+- The old timers can come back without a kill. Start 20 of `timer start old$i 10ms --forever --run true`, remove the folder, and at once run `timer start new 1h`. The old chains were listed beside `new` in 10 of the 46 runs in which the `rm` succeeded.
+
+**2. While the disk is full, every command reports the same missed timer.** Run `timer start tea 0.5s`, and `kill -9` the daemon at once. A second later, with the disk full, run `timer list` five times, one after another.
+
+- Right answer: one `tea ended at …, while the daemon was down`. NOTES.md says "A missed timer is reported once", and its lines on a failing disk give no exception.
+- What it did: all five printed it, and so did the first command after there was room again.
+
+**3. A shell that exports its own `TIMER_NAME` is told of a missed timer again and again.** Miss `tea` as in bug 2, with a healthy disk. Then run `export TIMER_NAME=tea`, as a script might to name its timer, and `timer list; timer list; timer clear; timer list`.
+
+- Right answer: one report. NOTES.md's exception is for a command that a timer's line runs, and no line ran these.
+- What it did: all four printed it, even after `tea` had been cleared.
+
+### For the owner to decide
+I saw each of these, and each could hurt a user.
+- **Any process can keep the daemon from starting.** While one holds the abstract Unix socket that's named like the socket's path, every command that needs a new daemon exits with 3: "the address is already in use". Such names have no owner or mode, so another user should be able to do it, though I only did it as the same user. It comes from the library's way of listening. No timer was lost.
+- **Emptying the folder puts paused timers at risk, with no sign of it.** After `rm "$XDG_STATE_HOME"/timer/*`, the socket came back and a paused timer was still listed, but 70 seconds later it hadn't been saved again. A `kill` then lost it.
+- **A date with a range of times is read as a time and an offset.** `timer at d "2030-06-04 9:00-10:00"` was set for 19:00 UTC, and `"2030-06-04 14:30-15:30"` for 06:00 the next day, though no zone is at -15:30. Only the row shows it.
+- **A chain whose name is left out loses its first step.** `timer start work=25m rest=5m --rounds 4` starts four rests, under the name `work=25m`.
+- **A full disk stops `pause` and `cancel`,** so a timer can't be kept from ringing. And if the daemon is killed before there's room, a line that ran during that time runs again. NOTES.md allows that only "just after starting it".
+- **If the disk can't sync at all, `list` and `wait` exit with 3 too,** though the daemon is running, and they change nothing.
+- **A line that fails after the daemon has exited isn't logged as failed.** With `--run 'sleep 4; exit 4'` on the only timer, the log stayed empty.
+- **A line that has rung stays in the state file after `cancel` or `clear`,** with any secret in it, though the command says that the timer "is forgotten".
+- **A log that's a link out of the folder, even to /dev/null, stops the daemon from starting.** The message advises editing package.stet.
+
+### Also tried, with nothing found
+For clocks, reboots and disk faults I ran the built program under a tracer that changed what its system calls returned.
+- Setting the clock forward and back, as far as 1969, a suspend, and reboots, with a countdown, a chain, a stopwatch, appointments, paused timers and a waiter.
+- A full disk, a file or a folder that can't be synced, and no room for a process. Refused orders changed nothing, and timers still rang.
+- About 3,600 appointments in 598 zones, around the clock changes of 2028, 2045 and 2500. All agreed with Python's zoneinfo.
+- 1,261 lines running at once under `ulimit -n 1024`, 5,000 rounds of `start` and `wait`, and 60 kills of a daemon that was saving all the time.
+- Every character beyond ASCII in a line, odd values of the variables that a line gets, and closed standard streams.
+- Waiters that are signaled, whose program and working folder are removed, or whose daemon is stopped for 100 seconds.
+
+Not tried: the real clock, a real reboot, suspend or full disk, and another user.
