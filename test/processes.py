@@ -291,6 +291,52 @@ def a_daemon_whose_folder_is_removed_gives_way():
     assert timer("list").split()[:2] == ["fresh", "running"]
 
 
+def remove_folder():
+    """This may take several tries, since a daemon can add a file to the emptied folder."""
+    while os.path.exists(FOLDER):
+        shutil.rmtree(FOLDER, ignore_errors=True)
+
+
+def names_listed():
+    return [row.split()[0] for row in timer("list").splitlines()]
+
+
+def a_daemon_that_is_starting_lines_leaves_the_next_folder_alone():
+    remove_folder()
+    for n in range(200):
+        timer("start", f"old{n}", "4s", "--run", "touch rang")
+
+    # The daemon is stopped until they're all due.
+    pid = daemon_pid()
+    os.kill(pid, signal.SIGSTOP)
+    time.sleep(4)
+    pathlib.Path("rang").unlink(missing_ok=True)
+    os.kill(pid, signal.SIGCONT)
+    eventually(lambda: os.path.exists("rang"), "no line ran")
+
+    remove_folder()
+    timer("start", "new", "1h")
+    row = timer("pause", "new")
+    wait_for_exit(pid)
+    assert timer("list") == row
+    kill_daemon(signal.SIGTERM)
+    assert timer("list") == row
+
+
+def a_daemon_that_is_always_saving_leaves_the_next_folder_alone():
+    remove_folder()
+    for n in range(20):
+        timer("start", f"old{n}", "10ms", "--forever", "--run", "true")
+
+    pid = daemon_pid()
+    remove_folder()
+    timer("start", "new", "1h")
+    assert names_listed() == ["new"]
+    wait_for_exit(pid)
+    kill_daemon(signal.SIGTERM)
+    assert names_listed() == ["new"]
+
+
 try:
     racing_commands_share_one_daemon()
     waiters_outlast_the_daemon()
@@ -306,6 +352,8 @@ try:
     orders_get_through_a_crowd_that_comes_back(has_missed_timer=True)
     a_removed_socket_comes_back()
     a_daemon_whose_folder_is_removed_gives_way()
+    a_daemon_that_is_starting_lines_leaves_the_next_folder_alone()
+    a_daemon_that_is_always_saving_leaves_the_next_folder_alone()
 finally:
     # Any daemon that's left exits once its folder has gone.
     shutil.rmtree("state", ignore_errors=True)
