@@ -3,7 +3,9 @@ import bytes
 import clock
 import conns { Conns }
 import error
+import exec
 import file_details
+import io
 import net
 import system
 import tasks
@@ -56,6 +58,12 @@ type Daemon {
 // Serves until nothing remains to be timed. Returns at once if another daemon is running.
 pub fn run(home: Home) {
   claim before store.load(_) { Post.take_up returned some(_) }
+
+  // It changes files only through a folder that it was given open, since the same path may by now
+  // lead to another daemon's.
+  claim never uses files except [
+    files.read, io.Folder.lock, io.Folder.save, io.Folder.remove, exec.start_detached,
+  ]
 
   // An order is carried out at the very instant that the timers have been brought up to.
   claim before Board.apply(_, _, now) { last Daemon.catch_up returned now }

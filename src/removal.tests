@@ -1,0 +1,49 @@
+// Removing the folder, or the files in it, under a daemon that's running.
+import io
+import sim
+import time
+import server/scenarios { main_host, start_command, wait }
+import ./machine { from_eight, home_folder, lines_told, socket_file, timer }
+
+with scenarios
+
+// A daemon starts, loads a chain, listens again, rings and saves twice, and exits.
+fn live_a_whole_life() {
+  daemon = start_command("HOME=/home/ann daemon", program: "timer")
+  wait(500ms)
+  io.remove(socket_file)
+  expect daemon.wait_for_exit(1m) is not none
+}
+
+const most_file_operations = 150
+
+test "wherever a daemon has got to when its folder is removed, it leaves the next one alone" {
+  from_eight(() => {
+    _ = timer("start old 1s 1s --run bell")
+    main_host().kill()
+
+    is_overtaken = each(false, true)
+    operation = each(1..=most_file_operations)
+    (_, removed) = sim.pause_at_file_operation(operation, 1m, () => live_a_whole_life(), _ => {
+      io.remove_tree(home_folder)
+      removed_at = Clock.now()
+      io.make_private_folders(home_folder)
+      if is_overtaken { _ = timer("start new 1h") }
+      wait(3s)
+      removed_at
+    })
+
+    removed_at = removed else return
+    expect operation < most_file_operations  // So none is left out.
+    if not is_overtaken { _ = timer("start new 1h") }
+    expect io.exists(socket_file) and timer("pause new").starts_with("new  paused")
+
+    row = timer("list new")
+    expect timer("list") == row
+    main_host().kill()
+    expect timer("list") == row
+
+    // Only lines that were already due have run.
+    expect lines_told(["ENDED_AT"]).all(ended => time.parse(ended) is some(at) and at <= removed_at)
+  })
+}
