@@ -38,7 +38,7 @@ const linger = 2s
 type CallerId = distinct Int
 
 type Daemon {
-  home: Home,
+  home: read Home,
   boot: Boot,
   board: Board,
   // When the board was saved, or none if the file may differ from it.
@@ -62,7 +62,11 @@ pub fn run(home: Home) {
   // It changes files only through a folder that it was given open, since the same path may by now
   // lead to another daemon's.
   claim never uses files except [
-    files.read, io.Folder.lock, io.Folder.save, io.Folder.remove, exec.start_detached,
+    files.read,
+    io.Folder.lock,
+    io.Folder.save,
+    io.Folder.remove,
+    exec.start_detached,
   ]
 
   // An order is carried out at the very instant that the timers have been brought up to.
@@ -116,9 +120,9 @@ fn Daemon.serve(edit self, edit post: Post) {
 
   // The only trouble that makes it give up is seeing that its folder has gone or been replaced.
   claim if fails {
-    last file_details.metadata_of(_) returned locked
+    last file_details.metadata_of(_) returned own
       and last file_details.metadata(_, _) returned found
-      and not (found is some(folder) and folder.is_same_file(locked))
+      and not (found is some(folder) and folder.is_same_file(own))
   }
 
   var last_needed = Clock.monotonic()
@@ -146,12 +150,15 @@ fn Daemon.is_needed(self) -> Bool {
     or not @board.owed.is_empty()
 }
 
-// Ends the timers whose time is up, and returns the time that it went by.
+// Ends the timers whose time is up, and returns the time that it went by. Fails if the folder has
+// been removed, since the timers are then forgotten, and the lock keeps no other daemon out.
 fn Daemon.catch_up(edit self) -> Now {
-  claim last Boot.now returned result and last Board.advance(_, result, _) returned _
+  claim if succeeds {
+    last Boot.now returned result and last Board.advance(_, result, _) returned _
+  }
 
   // The first look follows downtime, and so does one that comes 5 seconds after the last.
-  claim @last_look == result.steady
+  claim if succeeds { @last_look == result.steady }
   claim before Board.advance(_, now, is_after_downtime) {
     is_after_downtime == if old @last_look is some(last) { now.steady - last >= 5s }
   }
@@ -166,7 +173,10 @@ fn Daemon.catch_up(edit self) -> Now {
     Board.settle_owed called and (rings.is_empty() or Daemon.wake_waiters called)
   }
 
+  // The clock is read first, so nothing rings that wasn't due before the folder went.
   now = @boot.now()
+  @home.fail_if_lost()
+
   was_down = not (@last_look is some(last) and now.steady - last < longest_gap)
   @last_look = now.steady
   rings = @board.advance(now, is_after_downtime: was_down)

@@ -1,4 +1,6 @@
 // What's left after the daemon is killed, the power is cut or the disk fails.
+import file_details
+import io
 import unix
 import server/scenarios {
   CommandResult, main_host, move_clock, read_file, run_command, set_disk_fault, wait, write_file,
@@ -136,6 +138,20 @@ test "a file that can't be read isn't taken for an empty one" {
     expect result.exit_code == 3 and result.stderr.contains("the daemon couldn't start")
     main_host().edit_disk(disk => disk.denied.clear())
     expect timer("list").starts_with("run  running")
+  })
+}
+
+test "a file that's a link to another in the folder is loaded and saved through it" {
+  on_machine(() => {
+    _ = timer("stopwatch run")
+    main_host().kill()
+    linked: Path = "/home/ann/.local/state/timer/linked"
+    io.rename(state_file, linked)
+    file_details.make_symlink("linked", state_file)
+    paused = timer("pause run")
+    main_host().kill()
+    io.rename(linked, state_file)
+    expect timer("list") == paused
   })
 }
 

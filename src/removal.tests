@@ -24,14 +24,19 @@ test "wherever a daemon has got to when its folder is removed, it leaves the nex
 
     is_overtaken = each(false, true)
     operation = each(1..=most_file_operations)
-    (_, removed) = sim.pause_at_file_operation(operation, 1m, () => live_a_whole_life(), _ => {
-      io.remove_tree(home_folder)
-      removed_at = Clock.now()
-      io.make_private_folders(home_folder)
-      if is_overtaken { _ = timer("start new 1h") }
-      wait(3s)
-      removed_at
-    })
+    (_, removed) = sim.pause_at_file_operation(
+      operation,
+      1m,
+      () => live_a_whole_life(),
+      _ => {
+        io.remove_tree(home_folder)
+        removed_at = Clock.now()
+        io.make_private_folders(home_folder)
+        if is_overtaken { _ = timer("start new 1h") }
+        wait(3s)
+        removed_at
+      },
+    )
 
     removed_at = removed else return
     expect operation < most_file_operations  // So none is left out.
