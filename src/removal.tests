@@ -3,7 +3,9 @@ import io
 import sim
 import time
 import server/scenarios { main_host, start_command, wait }
-import ./machine { from_eight, home_folder, lines_told, socket_file, timer }
+import ./machine {
+  from_eight, home_folder, latest_daemon, lines_told, socket_file, state_file, timer, wait_until,
+}
 
 with scenarios
 
@@ -50,5 +52,22 @@ test "wherever a daemon has got to when its folder is removed, it leaves the nex
 
     // Only lines that were already due have run.
     expect lines_told(["ENDED_AT"]).all(ended => time.parse(ended) is some(at) and at <= removed_at)
+  })
+}
+
+fn empty_the_folder() {
+  folder = io.Folder.open_to_edit(home_folder)
+  for name in folder.list_names() { folder.remove(name) }
+}
+
+test "a paused timer outlasts a kill that comes 3 seconds after its files are removed" {
+  from_eight(() => {
+    _ = timer("start tea 1h")
+    wait_until("08:10")
+    _ = timer("pause tea")
+    if each(false, true) { empty_the_folder() } else { io.remove(state_file) }
+    wait(3s)
+    latest_daemon().signal(:term)
+    expect timer("list") == "tea  paused  50m left\n"
   })
 }
