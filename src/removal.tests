@@ -71,3 +71,41 @@ test "a paused timer outlasts a kill that comes 3 seconds after its files are re
     expect timer("list") == "tea  paused  50m left\n"
   })
 }
+
+// What `timer list` says, without the lengths that running timers have counted.
+fn lasting_words() -> List<Text> {
+  timer("list").lines().map(row => {
+    var words = row.words().map(word => Text(word))
+    if words[1] == "running" { _ = words.remove(2) }
+    words.join(" ")
+  })
+}
+
+test "whatever the timers are and whichever files go, they're safe from a kill in 2 seconds" {
+  from_eight(() => {
+    orders: List<Text> = each(
+      ["start a 1h"],
+      ["start a 1h", "pause a"],
+      ["start a 1ms 1h --hold"],
+      ["start a 1ms"],  // Its daemon is about to exit.
+      ["at a 9:00"],
+      ["stopwatch a"],
+      ["stopwatch a", "pause a"],
+    )
+    for order in orders { _ = timer(order) }
+    wait(10ms)
+    listed = lasting_words()
+
+    // A daemon that has only loaded the timers has never saved them itself.
+    if each(false, true) {
+      latest_daemon().signal(:kill)
+      _ = timer("list")
+    }
+
+    wait(each(0s, 0.9s, 1.9s))
+    if each(false, true) { empty_the_folder() } else { io.remove(state_file) }
+    wait(2s)
+    main_host().kill()
+    expect lasting_words() == listed
+  })
+}
