@@ -43,6 +43,8 @@ type Daemon {
   board: Board,
   // When the board was saved, or none if the file may differ from it.
   saved_at: Now?,
+  // A new folder needs no file until there's something to save.
+  has_had_file: Bool = true,
   is_disk_failing: Bool = false,
   // When it last looked at the steady clock.
   last_look: Moment? = none,
@@ -100,6 +102,7 @@ fn Daemon.load(home: Home) -> Daemon {
       boot: first,
       board: Board.new(),
       saved_at: first.now(),
+      has_had_file: false,
       connections,
       max_waiters,
     }
@@ -218,10 +221,12 @@ fn Daemon.wake_or_hold(edit self, caller: CallerId, ticket: Ticket, now: Now) {
 }
 
 // The file's record of both clocks measures a reboot, so it can go stale though no timer changes.
+// And someone may have removed it.
 fn Daemon.is_file_stale(self, now: Now) -> Bool {
   at = @saved_at else return true
   clocks.was_set_between(at, now)
     or (now.steady - at.steady >= save_interval and @board.is_counting())
+    or (@has_had_file and store.is_missing(@home))
 }
 
 // Timers go on ending while the disk fails, and this tries again each time.
@@ -245,6 +250,7 @@ fn Daemon.save(edit self, take board: Board, now: Now) {
 
   @board = saved.board
   @saved_at = now
+  @has_had_file = true
   @is_disk_failing = false
 }
 

@@ -86,6 +86,15 @@ test "on a full disk, an order changes nothing, and timers still end" {
   })
 }
 
+test "a daemon that has never had a timer saves nothing, so a full disk doesn't keep it" {
+  on_machine(() => {
+    _ = timer("list")
+    set_disk_fault(:full, optional: true)
+    wait(3.1s)
+    expect not daemon_is_running() and read_file(state_file) is none
+  })
+}
+
 // Snoozes a paused minute by another, on a disk that fails at each sync in turn and stays broken.
 // The last of those comes when the file has already been replaced.
 fn snooze_as_the_disk_fails() -> CommandResult {

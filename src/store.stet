@@ -29,6 +29,11 @@ pub fn save(home: Home, saved: Saved) {
   home.opened.save(file_name(home), bytes.encode(saved), mode: 0o600)
 }
 
+// Trouble in looking may pass, so it doesn't count.
+pub fn is_missing(home: Home) -> Bool {
+  not (home.opened.exists(file_name(home)) catch _ { true })
+}
+
 // The file may be a link to another in the folder, and an open folder doesn't follow links.
 fn file_name(home: Home) -> Text {
   file_details.resolve_inside_text(home.folder, state_name, :follow)
