@@ -2,7 +2,7 @@
 import io
 import sim
 import time
-import server/scenarios { main_host, start_command, wait }
+import server/scenarios { HostProcess, main_host, start_command, wait }
 import ./machine {
   from_eight, home_folder, latest_daemon, lines_told, socket_file, state_file, timer, wait_until,
 }
@@ -107,5 +107,38 @@ test "whatever the timers are and whichever files go, they're safe from a kill i
     wait(2s)
     main_host().kill()
     expect lasting_words() == listed
+  })
+}
+
+// The waiter's folder has just been removed.
+fn expect_to_give_up(waiter: HostProcess) {
+  expect waiter.wait_for_exit(5s) == 3 and waiter.stdout() == ""
+  expect waiter.stderr() == "timer: the timer is gone, since \"{home_folder}\" was removed\n"
+}
+
+test "a waiter whose folder is removed gives up, and a later one gets the new timer's ring" {
+  from_eight(() => {
+    (name, steps) = each(("tea", "1h"), ("t", "1h"), ("tea", "a=1s b=1h"))
+    _ = timer("start {name} {steps}")
+    _ = timer("rename {name} tea")
+    wait(2s)
+    first = start_command("wait tea")
+    wait(100ms)
+    io.remove_tree(home_folder)
+    _ = timer("start {name} 2s")
+    second = start_command("wait {name}")
+    expect_to_give_up(first)
+    expect second.wait_for_exit(3s) == 0 and second.stdout() == "{name} ended at 08:00:04\n"
+  })
+}
+
+test "a waiter whose folder is removed gives up if no timer is started, and makes no folder" {
+  from_eight(() => {
+    _ = timer("start tea 1h")
+    waiter = start_command("wait tea")
+    wait(100ms)
+    io.remove_tree(home_folder)
+    expect_to_give_up(waiter)
+    expect not io.exists(home_folder)
   })
 }
