@@ -9,6 +9,8 @@ import ./machine {
 
 with scenarios
 
+const moved_folder: Path = "/home/ann/.local/state/moved"
+
 // A daemon starts, loads a chain, listens again, rings and saves twice, and exits.
 fn live_a_whole_life() {
   daemon = start_command("HOME=/home/ann daemon", program: "timer")
@@ -140,5 +142,58 @@ test "a waiter whose folder is removed gives up if no timer is started, and make
     io.remove_tree(home_folder)
     expect_to_give_up(waiter)
     expect not io.exists(home_folder)
+  })
+}
+
+test "whatever a waiter and its daemon are doing, it gives up within 5 seconds of the removal" {
+  from_eight(() => {
+    _ = timer("start tea 1h")
+    daemon = latest_daemon()
+    daemon.signal(:stop)
+    waiter = start_command(each("wait tea", "wait tea --all"))
+
+    // They run by turns, so the waiter connects, is greeted, asks and gets its ticket.
+    for process in [waiter, daemon, waiter, daemon, waiter].first_items(each(1..=5)) {
+      process.signal(:cont)
+      wait(100ms)
+      process.signal(:stop)
+    }
+
+    if each(false, true) {
+      io.remove_tree(home_folder)
+    } else {
+      io.rename(home_folder, moved_folder)
+    }
+
+    daemon.signal(each(:cont, :stop, :kill))
+    if each(false, true) { _ = timer("start tea 1ms") }
+    waiter.signal(:cont)
+    expect_to_give_up(waiter)
+  })
+}
+
+test "however its timer is lost, a waiter never takes a later one of that name for it" {
+  from_eight(() => {
+    _ = timer("start egg 1h")
+    backup = io.read(state_file)
+    had_earlier_timer = each(false, true)
+    if not had_earlier_timer {
+      latest_daemon().signal(:kill)
+      io.remove(state_file)
+    }
+
+    _ = timer("start tea 1h")
+    waiter = start_command(each("wait tea", "wait tea --all"))
+    wait(100ms)
+    waiter.signal(:stop)
+    latest_daemon().signal(:kill)
+
+    // The folder is the same one, and is put back as it was before that timer.
+    if had_earlier_timer { io.save(state_file, backup) } else { io.remove(state_file) }
+    _ = timer("start tea 1s")
+    wait(each(0s, 2s))
+    if each(false, true) { _ = timer("cancel tea") }
+    waiter.signal(:cont)
+    expect waiter.wait_for_exit(5s) == 1 and waiter.stderr() == "timer: it was canceled\n"
   })
 }
