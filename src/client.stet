@@ -17,6 +17,9 @@ const patience = 30s
 
 const retry_delay = 20ms
 
+// A daemon that's busy or stopped may not notice that its folder has gone, so a waiter looks too.
+const folder_check_interval = 1s
+
 type Link { connection: net.Conn, received: List<u8> = [] }
 
 // A link to a daemon, and what that said in its greeting.
@@ -25,6 +28,23 @@ type Greeted { link: Link, missed: List<Ring>, now: Now, encoded: List<u8> }
 // Sends a request, and returns the last answer to it. Before that, `report` is given each ring that
 // was missed. It returns whether anyone has seen it, or else the next command gets it too.
 pub fn call(home: Home, request: Request, report: fn(Ring, Now) -> Bool) -> Message {
+  if request is :order(_) { return converse(home, request, report) }
+
+  tasks.cancel_when(() => converse(home, request, report), () => watch_folder(home)) catch failure {
+    if home.is_lost() {
+      fail error.other("the timer is gone, since {home.folder} was removed")
+    }
+
+    fail failure
+  }
+}
+
+// Returns when the folder is lost, or this task is canceled.
+fn watch_folder(home: Home) {
+  while tasks.sleep(folder_check_interval) is :woke and not home.is_lost() {}
+}
+
+fn converse(home: Home, request: Request, report: fn(Ring, Now) -> Bool) -> Message {
   var link = connect_and_report(home, report)
   answer = first_answer(home, edit link, request, report)
   :waiting(ticket) = answer else return answer
@@ -82,8 +102,11 @@ fn acknowledge(take link: Link, acknowledgment: [u8]) {
 fn connect(home: Home) -> Greeted {
   began = Clock.monotonic()
   var starting: exec.ChildId? = none
-  while clock.since(began) < patience {
-    if try_to_connect(home) is some(greeted) { return greeted }
+  while clock.since(began) < patience and not tasks.is_canceled() {
+    // In another folder, the same names are other timers.
+    reached = try_to_connect(home)
+    home.fail_if_lost()
+    if take reached is some(greeted) { return greeted }
 
     daemon = starting else start_daemon(home)
     starting = match tasks.limit_waits(retry_delay, () => exec.wait_for_end(daemon)) {

@@ -115,7 +115,7 @@ test "whatever the timers are and whichever files go, they're safe from a kill i
 // The waiter's folder has just been removed.
 fn expect_to_give_up(waiter: HostProcess) {
   expect waiter.wait_for_exit(5s) == 3 and waiter.stdout() == ""
-  expect waiter.stderr() == "timer: the timer is gone, since \"{home_folder}\" was removed\n"
+  expect waiter.stderr() == "timer: the timer is gone, since {home_folder} was removed\n"
 }
 
 test "a waiter whose folder is removed gives up, and a later one gets the new timer's ring" {
