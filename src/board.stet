@@ -16,7 +16,7 @@ pub type Order =
 // A finished timer stays on the board, so that it can be snoozed.
 pub type Board {
   timers: Map<Name, Timer> = Map(),
-  timers_started: Size = 0,
+  next_serial: Size = 0,
   // The rings that were due while the daemon was down. Each stays until a command has shown it.
   pub readonly missed: List<Ring> = [],
   // The rings whose hooks haven't been started yet.
@@ -26,9 +26,11 @@ pub type Board {
 
 pub data Owed { ring: Ring, is_missed: Bool }
 
-pub Board is Bytes
+pub Board is Bytes { next_serial as "timers_started" }
 
 pub fn Board.new() -> Board { Board {} }
+
+pub fn Board.number_timers_from(edit self, serial: Size) { @next_serial = serial }
 
 // Returns the timers that the order concerned, as it left them.
 pub fn Board.apply(edit self, order: Order, now: Now) -> List<Timer> {
@@ -108,8 +110,8 @@ pub fn Board.apply(edit self, order: Order, now: Now) -> List<Timer> {
   match order {
     :start(name, kind, hook) => {
       if @is_in_use(name) { fail Refusal.name_in_use }
-      @timers[name] = Timer.start(name, @timers_started, kind, hook, now)
-      @timers_started += 1
+      @timers[name] = Timer.start(name, @next_serial, kind, hook, now)
+      @next_serial += 1
       [@timers[name]]
     }
     :change(name, change) => {

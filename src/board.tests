@@ -84,7 +84,8 @@ test "a ticket is for one timer, and not for the next of its name" {
   expect board.ring_for(ticket) fails Refusal.canceled
 }
 
-// A waiter can meet another board if the folder is removed, and serials then begin again.
+// A waiter can meet another board if the state file is lost, and an older daemon's serials then
+// begin again.
 test "a ticket isn't for another board's timer that has the same serial" {
   var board = Board.new()
   _ = board.apply(:start("toast", :countdown(Plan.once(1m)), none), after(0s))
