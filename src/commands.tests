@@ -1,6 +1,6 @@
 // Each command, as a user sees it.
 import server/scenarios { move_clock, run_command, wait }
-import ./machine { on_machine, refusal, set_clock, timer }
+import ./machine { from_eight, on_machine, refusal, set_clock, timer }
 
 with scenarios
 
@@ -61,6 +61,21 @@ test "a mistaken command line starts nothing" {
     )
     expect run_command(mistake).exit_code == 2
     expect timer("list") == ""
+  })
+}
+
+test "a chain whose name is left out is a mistake" {
+  from_eight(() => {
+    result = run_command(each("start work=25m rest=5m --rounds 4", "start 1h 30m", "start 5m 5m"))
+    expect result.exit_code == 2 and result.stderr.contains("the name comes first")
+    expect timer("list") == ""
+  })
+}
+
+test "a name may be almost a step" {
+  from_eight(() => {
+    name = each("x=1", "90", "0s", "=1s", "1001y")
+    expect timer("start {name} 3m") == "{name}  running  3m left  ends at 08:03:00\n"
   })
 }
 
