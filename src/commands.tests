@@ -72,6 +72,21 @@ test "a chain whose name is left out is a mistake" {
   })
 }
 
+test "start takes a word for a name just if it wouldn't take it for a step" {
+  on_machine(() => {
+    label = each("", "work=", "=", "e=mc2=", "5m=", "deep work=")
+    for length in ["25m", "1h30m", "1.5s", "2 days", "PT5M", "1000y", "1001y", "0s", "90", "m"] {
+      is_step = run_command("start x '{label}{length}'").exit_code == 0
+      if is_step { _ = timer("cancel x") }
+
+      result = run_command("start '{label}{length}' 1h")
+      expect result.exit_code == if is_step { 2 } else { 0 }
+      expect result.stderr.contains("the name comes first") == is_step
+      expect run_command("cancel '{label}{length}'").exit_code == if is_step { 1 } else { 0 }
+    }
+  })
+}
+
 test "a name may be almost a step" {
   from_eight(() => {
     name = each("x=1", "90", "0s", "=1s", "1001y")
