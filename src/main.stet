@@ -18,19 +18,24 @@ import ./timer { Kind, Name }
 
 // Named timers that all your terminals share.
 type Command is cli.Cli =
-  | start(name: Name, steps: Steps, Start)  // start a countdown (3m) or a chain (work=25m rest=5m)
-  | at(name: Name, time: Text, At)  // make an appointment, for 14:30 or "2030-06-04 14:30"
-  | stopwatch(name: Name)  // start a stopwatch
-  | pause(name: Name)  // stop the time, and hold back the rest of a chain
-  | resume(name: Name)  // go on from where it was paused
+  // start a countdown (3m) or a chain (work=25m rest=5m)
+  | start(name: NameBeforeSteps, steps: Steps, Start)
+  | at(name: Name, time: Text, At)       // make an appointment, for 14:30 or "2030-06-04 14:30"
+  | stopwatch(name: Name)                // start a stopwatch
+  | pause(name: Name)                    // stop the time, and hold back the rest of a chain
+  | resume(name: Name)                   // go on from where it was paused
   | snooze(name: Name, length: Length?)  // add time, or ring again if ended or held (default 5m)
-  | next(name: Name)  // begin a chain's next step, and drop any that's running
-  | wait(name: Name, Wait)  // wait until a timer, or the current step of a chain, ends
-  | list(name: Name?)  // show every timer, or just one
-  | rename(old: Name, new: Name)  // give a timer another name
-  | cancel(name: Name)  // stop a timer and forget it
-  | clear  // forget the timers that have ended
-  | daemon  // run the daemon, which the other commands do for you
+  | next(name: Name)                     // begin a chain's next step, and drop any that's running
+  | wait(name: Name, Wait)               // wait until a timer, or the current step of a chain, ends
+  | list(name: Name?)                    // show every timer, or just one
+  | rename(old: Name, new: Name)         // give a timer another name
+  | cancel(name: Name)                   // stop a timer and forget it
+  | clear                                // forget the timers that have ended
+  | daemon                               // run the daemon, which the other commands do for you
+
+// Otherwise a chain whose name was left out would lose its first step.
+type NameBeforeSteps = Name
+  where arguments.parse_step(it) is none, "that's a step, and the name comes first"
 
 type Steps = List<Text> where it.size > 0
 

@@ -168,3 +168,22 @@ test "an older daemon turns a rename down, and its timer can be renamed once it'
     expect timer("list") == "bread  running  40m left  ends at 05:19:38\n"
   })
 }
+
+// The last build that took a step for a name ran `start 5m 10m` just after 2027-01-07T06:56:43Z,
+// and saved this.
+const state_named_like_a_step: [u8] = embed "golden/named-like-a-step.state"
+
+test "a timer that's named like a step still loads, and every command but start takes its name" {
+  on_machine(() => {
+    set_clock("2027-01-07T07:00:43.5Z")
+    io.make_private_folders(home_folder)
+    write_file(state_file, state_named_like_a_step)
+    expect timer("list 5m") == "5m  running  6m left  ends at 07:06:43\n"
+    expect timer("rename 5m tea") == "tea  running  6m left  ends at 07:06:43\n"
+    for order in ["rename tea 5m", "pause 5m", "resume 5m", "snooze 5m", "wait 5m", "cancel 5m"] {
+      _ = timer(order)
+    }
+
+    _ = timer(each("stopwatch 5m", "at 5m 9:30"))
+  })
+}
