@@ -187,3 +187,16 @@ test "any other time with too few or too many digits, or out of range, is a mist
     expect timer("list") == ""
   })
 }
+
+test "a range of times is a mistake, and an offset can still be written" {
+  from_eight(() => {
+    range = each("9:00-10:00", "14:30-15:30", "9:00-10", "14:30 -0500")
+    result = run_command("at d '2030-06-05 {range}'")
+    expect result.exit_code == 2 and result.stderr.contains("a range isn't taken")
+    expect result.stderr.contains("2030-06-04T14:30-05:00") and timer("list") == ""
+
+    expect timer("at a 2030-06-05T14:30-05:00").ends_with("ends at 2030-06-05 19:30:00\n")
+    expect timer("at b '2030-06-05 14:30:00-05:00'").ends_with("ends at 2030-06-05 19:30:00\n")
+    expect timer("at c '2030-06-05 14:30+02:00'").ends_with("ends at 2030-06-05 12:30:00\n")
+  })
+}
