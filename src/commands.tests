@@ -200,3 +200,40 @@ test "a range of times is a mistake, and an offset can still be written" {
     expect timer("at c '2030-06-05 14:30+02:00'").ends_with("ends at 2030-06-05 12:30:00\n")
   })
 }
+
+test "in every form of a date and time, just those that could be a range are refused" {
+  from_eight(() => {
+    date = each("2030-06-05", "2030-W23-3", "2030-156")
+    separator = each(" ", "T", "t")
+    (time, has_seconds) = each(
+      ("09", false),
+      ("9:00", false),
+      ("09:00", false),
+      ("9:00:00", true),
+      ("09:00:00.5", true),
+    )
+    offsets: List<(Text, Int)> = [
+      ("", 0),
+      ("Z", 0),
+      ("Z[u-ca=hebrew]", 0),
+      ("+02:00", 2),
+      (" +0200", 2),
+      ("+02[Port-au-Prince]", 2),
+      ("-10:00", -10),
+      ("-1000", -10),
+      ("-10", -10),
+      (" -10:00", -10),
+      ("-05[America/Lima]", -5),
+    ]
+    for (offset, hours) in offsets {
+      result = run_command("at d '{date}{separator}{time}{offset}'")
+      if separator == " " and not has_seconds and hours < 0 {
+        expect result.exit_code == 2 and result.stderr.contains("a range isn't taken")
+        expect timer("list") == ""
+      } else {
+        expect result.stdout.ends_with("ends at 2030-06-05 {(9 - hours).zero_pad(2)}:00:00\n")
+        _ = timer("cancel d")
+      }
+    }
+  })
+}
