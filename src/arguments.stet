@@ -30,6 +30,17 @@ pub fn parse_moment(text: Str, local_zone: Zone, now: Moment) -> Moment? {
   next_instant(local_zone.to_moment(tomorrow), now)
 }
 
+// Whether this has a date, a space, a time with no seconds and then a minus sign, as a calendar's
+// "2030-06-04 9:00-10:00" does. What follows could be an offset just as well.
+pub fn may_be_range(text: Str) -> Bool {
+  (date, some(times)) = text.cut(' ') else return false
+  (start, some(_)) = times.cut('-') else return false
+  not date.lower_ascii().has('t')
+    and not start.is_empty()
+    and start.bytes.all(byte => byte is '0'..='9' | ':' | ' ')
+    and start.count(":") <= 1
+}
+
 // Puts a 0 before an hour of one digit. The hour is what's between any date and the first colon.
 fn pad_hour(text: Str) -> Text {
   colon = text.find(':') else return text

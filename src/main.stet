@@ -129,6 +129,10 @@ fn read_plan(words: [Text], options: Start) -> Plan {
 }
 
 fn read_moment(text: Str) -> Moment {
+  if arguments.may_be_range(text) {
+    fail cli.invalid("timer", "a range isn't taken. Write an offset as in 2030-06-04T14:30-05:00")
+  }
+
   arguments.parse_moment(text, zone.local(system.time_zone()), Clock.now())
     else fail cli.invalid("timer", "{text} isn't a time such as 14:30 or 2030-06-04T14:30")
 }
