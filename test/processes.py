@@ -337,6 +337,29 @@ def a_daemon_that_is_always_saving_leaves_the_next_folder_alone():
     assert names_listed() == ["new"]
 
 
+def an_emptied_folder_is_filled_again():
+    row = timer("pause", "new")
+    for name in os.listdir(FOLDER):
+        os.remove(f"{FOLDER}/{name}")
+    eventually(lambda: {"socket", "state"} <= set(os.listdir(FOLDER)), "a file didn't come back")
+    kill_daemon(signal.SIGTERM)
+    assert timer("list") == row
+
+
+def a_crowd_of_waiters_gives_up_with_its_folder():
+    remove_folder()
+    timer("start", "tea", "1h")
+    pid = daemon_pid()
+    waiters = [begin("wait", "tea") for _ in range(100)]
+    eventually(lambda: socket_count(pid) > 100, "a waiter didn't connect")
+    remove_folder()
+    timer("start", "tea", "1s")
+    assert timer("wait", "tea").startswith("tea ended at")
+    for waiter in waiters:
+        output, errors = waiter.communicate(timeout=60)
+        assert (waiter.returncode, output) == (3, "") and "the timer is gone" in errors, errors
+
+
 try:
     racing_commands_share_one_daemon()
     waiters_outlast_the_daemon()
@@ -354,6 +377,8 @@ try:
     a_daemon_whose_folder_is_removed_gives_way()
     a_daemon_that_is_starting_lines_leaves_the_next_folder_alone()
     a_daemon_that_is_always_saving_leaves_the_next_folder_alone()
+    an_emptied_folder_is_filled_again()
+    a_crowd_of_waiters_gives_up_with_its_folder()
 finally:
     # Any daemon that's left exits once its folder has gone.
     shutil.rmtree("state", ignore_errors=True)
