@@ -21,6 +21,10 @@ Build it with `stet build -o timer`, and put `timer` on your PATH.
 
 `wait` on a chain returns at the end of the current step, or with `--all` at the end of the last. Commands exit with 1 if they're refused or the timer that they wait for is canceled, 2 for a mistake in the command line, and 3 for any other trouble.
 
+The name comes first, so `start` exits with 2 if it's given one that would be a valid step, such as `1h` or `work=25m`. The other commands take such names.
+
+`at` takes one time, and not a range, which can't be told from an offset. So if a space parts the date from a time that has no seconds, as in `"2030-06-04 9:00-10:00"`, a minus offset exits with 2. Write such an offset as `2030-06-04T14:30-05:00`, or give the seconds.
+
 ## Renaming
 `timer rename OLD NEW` works on any timer, whether it's running, paused, held or ended, and prints its row. The timer keeps its time, its step and round, where it holds, its `--run` line and its waiters. Later endings show NEW, and OLD is free for another timer.
 
@@ -55,9 +59,16 @@ Its `--run` line is given to `/bin/sh` in the folder where you started the timer
 | `TIMER_COUNT` | How many steps have ended since the line last ran, which may be many after downtime |
 | `TIMER_HELD` | 1 if that ending left the chain held, or else 0 |
 
+A line that acts on its own timer should call it `"$TIMER_NAME"`, as in `--run 'timer snooze "$TIMER_NAME" 1h'`. A name that's spelled out may belong to another timer after a rename.
+
 Timers go on while the daemon is down, or the machine is asleep or off, though a chain goes only as far as its first hold. Your next command reports any that ended meanwhile, and their lines are run. Nothing starts the daemon at boot, so put `timer list` in your login script to have timers ring after one.
 
+## The folder
 The socket, the saved timers and the log are in `$XDG_STATE_HOME/timer`, or else `~/.local/state/timer`.
+
+Removing the folder forgets its timers for good, though lines that were already due may still run. Within 5 seconds, each `timer wait` exits with 3 and says that its timer is gone. If `rm -r` says that the folder isn't empty, the daemon has just written to it, so try again.
+
+Removing only the files in it forgets nothing while the daemon is running, since that saves the timers again within 2 seconds.
 
 ## Upgrading
 Replace `timer` with the new build. The old daemon goes on while it has a timer, even a paused one. If it doesn't understand a command, that command exits with 3 and tells you to run `kill PID`, with the daemon's process id. Do that, and try again. The new daemon has all your timers, and a paused one has just the time that it had.
@@ -66,10 +77,19 @@ A daemon from before holds says that to `--hold`, `--hold-after` and `next`. The
 
 Interrupt any `timer wait` from before the upgrade first, or it may start the old daemon again. A daemon that was started with SIGTERM ignored needs `kill -9`, which is just as safe.
 
-An older build can't read a newer one's timers. It calls the state file damaged and leaves it alone, so go back to the newer build to keep them.
+Kill an older daemon before you remove or empty the folder, since it may write its timers into the next folder, or not save them again.
+
+An older build may not be able to read a newer one's timers. It then calls the state file damaged and leaves it alone. Don't remove the file as it advises, but go back to the newer build to keep them.
 
 ## Limits
 - The wall clock measures a reboot, so countdowns aren't held while the machine is off, and a clock that comes up wrong changes them.
+- If the daemon is killed and there's no waiter to start another, nothing rings until your next command.
+- A missed timer's report is used up by the first command that prints it, even to /dev/null. It can also be repeated: by commands that start together, by every command while the disk is full, and by every command in a shell that exports its own `TIMER_NAME`.
+- A line isn't run if its folder has been moved or removed, and only the log says so. One that fails after the daemon has exited isn't logged as failed.
+- A line that has rung stays in the state file for a time after `cancel` or `clear`, with any secret that's in it.
+- A full disk stops every change, even `pause` and `cancel`, and a line that runs meanwhile runs again if the daemon is killed before there's room. If the disk can't sync at all, `list` and `wait` fail too.
+- A daemon that's starting thousands of lines at once can take over 2 seconds to replace a state file that's removed. A kill before then loses the timers.
+- No daemon can start while some process, even another user's, holds the abstract Unix socket that's named like the socket's path, or while the log is a link out of the folder.
 - A ring is kept for at least 10 minutes for a waiter that's out of touch, and one that's away for longer may miss it.
 - The daemon and every line that it runs keep the niceness and ulimits of the command that started the daemon.
 - The state file has no checksum, so damage that leaves it readable goes unnoticed.
@@ -109,12 +129,13 @@ Below, an *order* is what any command but `wait` asks of the daemon, and a *wait
 - An unfinished timer has no ring of its own for a waiter until a step ends, or with `--all` the last. After a ring, the daemon answers every waiter whose wait is over.
 - A waiter's timer is still found after a rename.
 - The daemon keeps recent rings for waiters that lost touch with it, and no order changes those. That it keeps the right ones is only tested.
-- It isn't proved that a waiter never gets the wrong ring, whether another timer's or an old one that was kept. That's only tested, and it can happen if the folder that holds the timers is removed during the wait (see REVIEWS.md).
-- Accepting a waiter, what it prints, waking it at a cancel and reconnecting are only tested.
+- It isn't proved that a waiter never gets the wrong ring, whether another timer's or an old one that was kept. That's only tested.
+- Accepting a waiter, what it prints, waking it at a cancel, reconnecting and giving up when the folder is removed are only tested.
 
 **Saving**
 - The daemon confirms a change only after saving it, and what's saved decodes to the same timers.
-- After a ring or a failed save, it treats the file as out of date until a save succeeds. That it then tries again, and what a command says about a failed save, are only tested.
+- After a ring or a failed save, it treats the file as out of date until a save succeeds. That it then tries again, that it replaces a file that's removed, and what a command says about a failed save, are only tested.
+- The daemon saves and removes files only through the folder that it opened as it started, and never by a path that could lead to a later folder. Its socket is made by path, so that it serves nobody in a later folder is only tested, as is that nothing newly due rings once its own has gone.
 
 **The daemon**
 - It listens and loads the timers only after it has taken a lock. That this lock keeps other daemons out for as long as it runs, and that racing commands end up with one daemon, are only tested.
