@@ -86,7 +86,7 @@ An older build may not be able to read a newer one's timers. It then calls the s
 - If the daemon is killed and there's no waiter to start another, nothing rings until your next command.
 - A missed timer's report is used up by the first command that prints it, even to /dev/null. It can also be repeated: by commands that start together, by every command while the disk is full, and by every command in a shell that exports its own `TIMER_NAME`.
 - A line isn't run if its folder has been moved or removed, and only the log says so. One that fails after the daemon has exited isn't logged as failed.
-- A line that has rung stays in the state file for a time after `cancel` or `clear`, with any secret that's in it.
+- A line that has rung stays in the state file after `cancel` or `clear`, with any secret in it, until another timer rings over 10 minutes later.
 - A full disk stops every change, even `pause` and `cancel`, and a line that runs meanwhile runs again if the daemon is killed before there's room. If the disk can't sync at all, `list` and `wait` fail too.
 - A daemon that's starting thousands of lines at once can take over 2 seconds to replace a state file that's removed. A kill before then loses the timers.
 - No daemon can start while some process, even another user's, holds the abstract Unix socket that's named like the socket's path, or while the log is a link out of the folder.
