@@ -1,6 +1,6 @@
 // Each command, as a user sees it.
 import server/scenarios { move_clock, run_command, wait }
-import ./machine { from_eight, on_machine, refusal, set_clock, timer }
+import ./machine { from_eight, on_machine, refusal, set_clock, timer, wait_until }
 
 with scenarios
 
@@ -34,6 +34,15 @@ test "a stopwatch goes on from where it was paused" {
     expect timer("resume run") == "run  running  10s elapsed\n"
     wait(5s)
     expect timer("resume run") == "run  running  15s elapsed\n"
+  })
+}
+
+test "canceling a timer that has ended forgets it" {
+  from_eight(() => {
+    _ = timer("start egg 1m")
+    wait_until("08:02")
+    expect timer("cancel egg") == "egg is forgotten\n"
+    expect run_command("cancel egg") == refusal("there's no such timer")
   })
 }
 
@@ -128,6 +137,24 @@ test "a snooze adds time, or makes an ended timer ring again" {
   })
 }
 
+test "a snooze puts off the end of a paused chain's step, and leaves it paused" {
+  from_eight(() => {
+    for order in ["start c 1m 2m --forever", "next c", "pause c"] { _ = timer(order) }
+    expect timer("snooze c") == "c  paused  7m left  step 2 of 2, round 1\n"
+  })
+}
+
+test "an appointment is late by as long as it's paused or snoozed" {
+  from_eight(() => {
+    _ = timer("at d 9:00")
+    wait_until("08:10")
+    expect timer("pause d") == "d  paused  50m left  appointment\n"
+    wait_until("08:30")
+    expect timer("resume d") == "d  running  50m left  appointment, ends at 09:20:00\n"
+    expect timer("snooze d 10m") == "d  running  1h left  appointment, ends at 09:30:00\n"
+  })
+}
+
 test "setting the clock moves an appointment, and no countdown or stopwatch" {
   on_machine(() => {
     _ = timer("at lunch 12:00")
@@ -190,7 +217,7 @@ test "any other time with too few or too many digits, or out of range, is a mist
 
 test "a range of times is a mistake, and an offset can still be written" {
   from_eight(() => {
-    range = each("9:00-10:00", "14:30-15:30", "9:00-10", "14:30 -0500")
+    range = each("9:00-10:00", "14:30-15:30", "9:00-10", "14:30 -0500", "9:00 - 10:00")
     result = run_command("at d '2030-06-05 {range}'")
     expect result.exit_code == 2 and result.stderr.contains("a range isn't taken")
     expect result.stderr.contains("2030-06-04T14:30-05:00") and timer("list") == ""
@@ -198,6 +225,23 @@ test "a range of times is a mistake, and an offset can still be written" {
     expect timer("at a 2030-06-05T14:30-05:00").ends_with("ends at 2030-06-05 19:30:00\n")
     expect timer("at b '2030-06-05 14:30:00-05:00'").ends_with("ends at 2030-06-05 19:30:00\n")
     expect timer("at c '2030-06-05 14:30+02:00'").ends_with("ends at 2030-06-05 12:30:00\n")
+  })
+}
+
+test "a date alone means its midnight, and two times alone aren't a time" {
+  from_eight(() => {
+    expect timer("at d 2030-06-05")
+      == "d  running  16h left  appointment, ends at 2030-06-05 00:00:00\n"
+    result = run_command("at e 9:00-10:00")
+    expect result.exit_code == 2 and result.stderr.contains("isn't a time")
+  })
+}
+
+test "a range is a mistake even if the time zone is unknown" {
+  from_eight(() => {
+    expect run_command("TZ=Nowhere/Land at d 9:00").exit_code == 3
+    result = run_command("TZ=Nowhere/Land at d '2030-06-05 9:00-10:00'")
+    expect result.exit_code == 2 and result.stderr.contains("a range isn't taken")
   })
 }
 

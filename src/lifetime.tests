@@ -3,7 +3,9 @@ import clock
 import io
 import tasks
 import server/scenarios { main_host, run_command, start_command, wait }
-import ./machine { daemon_is_running, latest_daemon, on_machine, shell_runs, socket_file, timer }
+import ./machine {
+  daemon_is_running, from_eight, latest_daemon, on_machine, shell_runs, socket_file, timer,
+}
 
 with scenarios
 
@@ -23,6 +25,16 @@ test "a socket that a killed daemon left behind is replaced" {
     _ = timer("stopwatch run")
     main_host().kill()
     expect timer("start tea 1m").contains("running")
+  })
+}
+
+test "a second daemon exits at once and says nothing, and the first goes on" {
+  from_eight(() => {
+    _ = timer("start tea 3m")
+    first = latest_daemon()
+    second = start_command("daemon")
+    expect second.wait_for_exit(100ms) == 0 and second.stdout() == "" and second.stderr() == ""
+    expect timer("wait tea") == "tea ended at 08:03:00\n" and first.exit_code() is none
   })
 }
 
