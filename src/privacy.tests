@@ -6,7 +6,8 @@ import sockets { Credentials }
 import unix
 import server/scenarios { run_command }
 import ./machine {
-  daemon_is_running, home_folder, latest_daemon, on_machine, socket_file, timer, trouble,
+  daemon_is_running, home_folder, latest_daemon, on_machine, socket_file, state_file, timer,
+  trouble,
 }
 
 with scenarios
@@ -50,5 +51,20 @@ test "a folder that's another user's, or open to them in any way, is refused" {
     expect run_command(each("list", "daemon"))
       == trouble("\"{home_folder}\" has to be yours, and closed to other users")
     expect not daemon_is_running()
+  })
+}
+
+fn mode_of(path: Path) -> Int? { file_details.metadata(path, true)?.mode }
+
+test "the state file is made private, and keeps any mode that its owner gives it" {
+  on_machine(() => {
+    _ = timer("start tea 3m")
+    expect mode_of(home_folder) == 0o700 and mode_of(state_file) == 0o600
+    _ = timer("pause tea")
+    expect mode_of(state_file) == 0o600
+
+    file_details.chmod(state_file, 0o640)
+    _ = timer("resume tea")
+    expect mode_of(state_file) == 0o640
   })
 }

@@ -26,6 +26,9 @@ pub fn save(home: Home, saved: Saved) {
   claim if succeeds { io.Folder.save returned _ }
   claim before io.Folder.save(_, _, contents, _, _) { contents == bytes.encode(saved) }
 
+  // The file may hold secrets, so a new one is closed to other users. An old one keeps its mode.
+  claim before io.Folder.save(_, _, _, mode, _) { mode is some(bits) and (bits & 0o077) == 0 }
+
   home.opened.save(file_name(home), bytes.encode(saved), mode: 0o600)
 }
 
