@@ -81,6 +81,13 @@ pub fn set_clock(to: Str) {
   move_clock((time.parse(to) else panic("it's a valid time")) - Clock.now())
 }
 
+// Puts a state file that another build saved in a new folder, and sets the clock.
+pub fn install_state(saved: [u8], now: Str) {
+  set_clock(now)
+  io.make_private_folders(home_folder)
+  write_file(state_file, saved)
+}
+
 pub fn from_eight(scene: fn()) {
   on_machine(() => {
     set_clock("2030-06-04T08:00:00Z")

@@ -1,14 +1,10 @@
 // Commands that meet a daemon, or saved timers, from another build.
 import clock
-import io
 import sockets { Credentials }
 import unix
-import server/scenarios {
-  CommandResult, process_with_pid, run_command, start_command, wait, write_file,
-}
+import server/scenarios { CommandResult, process_with_pid, run_command, start_command, wait }
 import ./machine {
-  home_folder, latest_daemon, on_machine, set_clock, shell_runs, start_odd_daemon, state_file,
-  timer, trouble,
+  install_state, latest_daemon, on_machine, shell_runs, start_odd_daemon, timer, trouble,
 }
 
 with scenarios
@@ -100,9 +96,7 @@ const old_state: [u8] = embed "golden/before-umask.state"
 
 test "every kind of timer that an older build saved is kept" {
   on_machine(() => {
-    set_clock("2027-01-06T17:08:56.5Z")
-    io.make_private_folders(home_folder)
-    write_file(state_file, old_state)
+    install_state(old_state, now: "2027-01-06T17:08:56.5Z")
     expect timer("list") == """
       dentist  running  1244d21h21m4s left  appointment, ends at 2030-06-04 14:30:00
       egg      ended    at 16:08:54
@@ -137,9 +131,7 @@ const state_before_holds: [u8] = embed "golden/before-holds.state"
 
 test "a chain that was saved before holds runs on, and next moves it" {
   on_machine(() => {
-    set_clock("2027-01-06T17:58:51.5Z")
-    io.make_private_folders(home_folder)
-    write_file(state_file, state_before_holds)
+    install_state(state_before_holds, now: "2027-01-06T17:58:51.5Z")
     expect run_command("list study").stdout
       == "study  running  4m left  rest, round 1 of 2, ends at 18:02:51\n"
     expect timer("next study") == "study  running  25m left  work, round 2 of 2, ends at 18:23:51\n"
@@ -153,9 +145,7 @@ const state_before_rename: [u8] = embed "golden/before-rename.state"
 
 test "an older daemon turns a rename down, and its timer can be renamed once it's killed" {
   on_machine(() => {
-    set_clock("2027-01-07T04:29:39.2Z")
-    io.make_private_folders(home_folder)
-    write_file(state_file, state_before_rename)
+    install_state(state_before_rename, now: "2027-01-07T04:29:39.2Z")
     pid = start_odd_daemon(each(:misunderstands, :predates_holds))
     _ = run_command("list")  // This takes any reports, so that the rename connects only once.
     report_peer(pid)
@@ -175,9 +165,7 @@ const state_named_like_a_step: [u8] = embed "golden/named-like-a-step.state"
 
 test "a timer that's named like a step still loads, and every command but start takes its name" {
   on_machine(() => {
-    set_clock("2027-01-07T07:00:43.5Z")
-    io.make_private_folders(home_folder)
-    write_file(state_file, state_named_like_a_step)
+    install_state(state_named_like_a_step, now: "2027-01-07T07:00:43.5Z")
     expect timer("list 5m") == "5m  running  6m left  ends at 07:06:43\n"
     expect timer("rename 5m tea") == "tea  running  6m left  ends at 07:06:43\n"
     for order in ["rename tea 5m", "pause 5m", "resume 5m", "snooze 5m", "wait 5m", "cancel 5m"] {
