@@ -2,7 +2,10 @@
 // can happen between the two.
 import server/scenarios { move_clock, wait }
 import ./board { Order }
-import ./machine { daemon_is_running, on_machine, set_file_limit, shell_runs, socket_file, timer }
+import ./machine {
+  daemon_is_running, install_state, on_machine, set_file_limit, shell_runs, socket_file, timer,
+}
+import ./store { Saved }
 
 with scenarios
 
@@ -91,5 +94,32 @@ test "however many callers connect, a third of the daemon's files stay free, and
       var caller = link
       expect tasks.limit_waits(100ms, () => caller.next()) is some(:greeting(_, _))
     }
+  })
+}
+
+// An earlier build rang and cleared `egg`, and just after 2027-01-07T07:47:08Z ran `start t 10m`,
+// `rename t pasta` and `wait pasta`. These are what its daemon saved, the ticket that it gave, and
+// what the waiter sent to the next daemon.
+const earlier_state: [u8] = embed "golden/renamed.state"
+const earlier_ticket: [u8] = embed "golden/renamed.waiting"
+const earlier_return: [u8] = embed "golden/renamed.keep-waiting"
+
+test "timers, recent rings and tickets are written just as an earlier build wrote them" {
+  saved = bytes.try_decode<Saved>(earlier_state) else panic("it's a state file")
+  expect bytes.encode(saved) == earlier_state
+
+  ticket = saved.board.ticket("pasta", false)
+  expect bytes.encode(Message.waiting(ticket)) == earlier_ticket
+  expect bytes.encode(Request.keep_waiting(ticket)) == earlier_return
+}
+
+test "an earlier build's waiter gets its renamed timer's ring, and not that of the old name" {
+  on_machine(() => {
+    install_state(earlier_state, now: "2027-01-07T07:51:08.5Z")
+    _ = timer("start t 1m")
+    var link = greeted_link()
+    expect tasks.limit_waits(6m - 1s, () => link.ask_encoded(earlier_return)) is none
+    expect tasks.limit_waits(1s, () => link.next()) is some(:rang(ring, _))
+      and ring.timer.name == "pasta"
   })
 }
