@@ -16,6 +16,8 @@ pub type Order =
 // A finished timer stays on the board, so that it can be snoozed.
 pub type Board {
   timers: Map<Name, Timer> = Map(),
+  // A daemon replaces this with `timer.first_serial` as it loads. It's saved for older builds,
+  // which count on from it, and would otherwise begin again at 0 and repeat an id.
   next_serial: Size = 0,
   // The rings that were due while the daemon was down. Each stays until a command has shown it.
   pub readonly missed: List<Ring> = [],
@@ -247,15 +249,18 @@ pub fn Board.ring_for(self, ticket: Ticket) -> Ring? {
 fn Board.timer_for(self, ticket: Ticket) -> read Timer? {
   // It's found whatever it's called now, and no other timer is taken for it.
   claim if result is some(found) {
-    found.id() == ticket.timer_id() and any _, timer in @timers { timer == found }
+    found.id() == ticket.timer_id and any _, timer in @timers { timer == found }
   } else {
-    every _, timer in @timers { timer.id() != ticket.timer_id() }
+    every _, timer in @timers { timer.id() != ticket.timer_id }
   }
 
   // Only a timer that has been renamed needs a search.
-  if @timers.get(ticket.name) is some(timer) and timer.id() == ticket.timer_id() { return timer }
+  if @timers.get(ticket.timer_id.first_name) is some(timer) and timer.id() == ticket.timer_id {
+    return timer
+  }
+
   for _, timer in @timers {
-    if timer.id() == ticket.timer_id() { return timer }
+    if timer.id() == ticket.timer_id { return timer }
   }
 
   none

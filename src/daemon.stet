@@ -76,10 +76,7 @@ pub fn run(home: Home) {
 
   var post = Post.take_up(home) else return
   var daemon = Daemon.load(home)
-
-  // The saved count can't be trusted to be new. If the file was lost or an older one put back, it
-  // would give a timer the serial that some waiter holds for another.
-  daemon.board.number_timers_from(Random.below(Size.largest() / 2))
+  daemon.board.number_timers_from(timer.first_serial())
   daemon.serve(edit post)
   post.leave()
 }

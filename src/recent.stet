@@ -2,14 +2,13 @@
 // through to the next daemon, its timer may have rung and then been snoozed, replaced or forgotten.
 import bytes { Bytes }
 import ./dial { Now }
-import ./timer { Name, Ring, Ticket }
+import ./timer { Ring, Ticket, TimerId }
 
 // A waiter reconnects at once unless it's stopped. Every save writes these rings, so they can't
 // stay for good.
 const kept_for = 10m
 
-// The key is the timer's id.
-pub type RecentRings { latest: Map<(Name, Size), Kept> = Map() }
+pub type RecentRings { latest: Map<TimerId, Kept> = Map() }
 
 data Kept { ring: Ring, since: Moment }
 
@@ -23,6 +22,6 @@ pub fn RecentRings.add(edit self, rings: [Ring], now: Now) {
 }
 
 pub fn RecentRings.ring_for(self, ticket: Ticket) -> Ring? {
-  kept = try @latest.get(ticket.timer_id())
+  kept = try @latest.get(ticket.timer_id)
   kept.ring.timer.ring_for(ticket)
 }

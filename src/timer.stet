@@ -1,4 +1,6 @@
 // One named timer of any kind, and what can be done to it.
+part ticket
+
 import bytes { Bytes }
 import ./countdown { Countdown, Ending }
 import ./dial { Dial, Now, is_in_range, max_length }
@@ -42,9 +44,8 @@ pub type Timer {
   pub readonly name: Name,
   pub readonly state: State,
   pub readonly hook: Hook?,
-  // The name that it was started with, if it has been renamed.
+  // These two make its `id`. It has no `first_name` until it's renamed.
   pub readonly first_name: Name? = none,
-  // Tells it from earlier and later timers of the same name.
   pub readonly serial: Size,
   // How many steps have ended in all, and the latest of them.
   pub readonly ending_count: Size = 0,
@@ -102,9 +103,6 @@ pub spec fn Timer.is_started_as(self, name: Name, kind: Kind, hook: Hook?, now: 
       :stopwatch => @state is :stopwatch(dial) and dial.clock is :steady
     }
 }
-
-// What its waiters know it by, which a rename doesn't change.
-pub fn Timer.id(self) -> (Name, Size) { (@first_name else @name, @serial) }
 
 pub fn Timer.is_finished(self) -> Bool { @state is :countdown(countdown) and countdown.is_finished }
 
@@ -281,48 +279,4 @@ pub spec fn Ring.follows(self, before: Timer, now: Now) -> Bool {
     and @timer.state is :countdown(countdown)
     and before.state is :countdown(was)
     and countdown.is_caught_up_from(was, @ending, now)
-}
-
-// What a waiter is waiting for. It still means the same after the daemon has been restarted or the
-// timer renamed, so its name is the one that the timer was started with.
-pub data Ticket { name: Name, serial: Size, endings_seen: Size, is_for_whole_chain: Bool }
-
-pub fn Ticket.timer_id(self) -> (Name, Size) { (@name, @serial) }
-
-// A timer that's already finished gives a ticket for its last ending, so the wait is over at once.
-pub fn Timer.ticket(self, is_for_whole_chain: Bool) -> Ticket {
-  claim succeeds
-    == (@state is :countdown(it_ends) and not (is_for_whole_chain and it_ends.plan.last() is none))
-  claim if succeeds {
-    result.timer_id() == @id()
-      and result.is_for_whole_chain == is_for_whole_chain
-      and (@is_finished() or result.endings_seen == @ending_count)
-  }
-
-  :countdown(countdown) = @state else fail Refusal.never_ends
-  if is_for_whole_chain and countdown.plan.rounds is :endless { fail Refusal.never_ends }
-
-  endings_seen = if countdown.is_finished { 0 } else { @ending_count }
-  (name, serial) = @id()
-  Ticket { name, serial, endings_seen, is_for_whole_chain }
-}
-
-pub fn Timer.ring_for(self, ticket: Ticket) -> Ring? {
-  // A waiter never wakes before a step has ended. Only a ring changes that count.
-  claim if @ending_count == ticket.endings_seen { result is none }
-  claim if ticket.is_for_whole_chain and not @is_finished() { result is none }
-
-  if @ending_count <= ticket.endings_seen { return none }
-  if ticket.is_for_whole_chain and not @is_finished() { return none }
-  Ring { timer: self, ending: try @last_ending }
-}
-
-// The next ring answers a waiter, unless it's waiting for a chain that has further to go.
-pub proof fn answers_its_waiter(ring: Ring, before: Timer, ticket: Ticket, now: Now) {
-  require ring.follows(before, now), before.is_in_range(now)
-  require ticket.endings_seen <= before.ending_count
-
-  claim if ring.timer.is_finished() or not ticket.is_for_whole_chain {
-    ring.timer.ring_for(ticket) == ring
-  }
 }
