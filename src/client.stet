@@ -1,4 +1,7 @@
 // A command's side of the socket. It starts the daemon if there isn't one.
+//
+// Whenever a command connects, `report` is given each ring that was missed. It returns whether
+// anyone has seen it, or else the next command gets it too.
 import bytes
 import clock
 import error
@@ -7,10 +10,11 @@ import io
 import net
 import system
 import tasks
+import ./board { Order }
 import ./dial { Now }
 import ./home { Home }
 import ./protocol { Message, Request }
-import ./timer { Ring }
+import ./timer { Name, Ring, Ticket }
 
 // How long to wait for a daemon that's slow or has been stopped.
 const patience = 30s
@@ -25,12 +29,64 @@ type Link { connection: net.Conn, received: List<u8> = [] }
 // A link to a daemon, and what that said in its greeting.
 type Greeted { link: Link, missed: List<Ring>, now: Now, encoded: List<u8> }
 
-// Sends a request, and returns the last answer to it. Before that, `report` is given each ring that
-// was missed. It returns whether anyone has seen it, or else the next command gets it too.
-pub fn call(home: Home, request: Request, report: fn(Ring, Now) -> Bool) -> Message {
-  if request is :order(_) { return converse(home, request, report) }
+// A daemon that doesn't answer may have carried the order out all the same, so it's sent only once.
+pub fn send_order(home: Home, order: Order, report: fn(Ring, Now) -> Bool) -> Message {
+  claim Link.ask.calls.size <= 1
 
-  tasks.cancel_when(() => converse(home, request, report), () => watch_folder(home)) catch failure {
+  var link = connect_and_report(home, report)
+  tasks.limit_waits(patience, () => link.ask(:order(order)))
+    else fail error.other("the daemon didn't answer, so this may or may not have been done")
+}
+
+// A waiter gets a ticket for its timer, and holds it until that rings or is canceled. Waiting
+// changes nothing, so if its daemon dies it starts another and asks again, and still wakes on time.
+pub fn wait_for(
+  home: Home,
+  name: Name,
+  is_for_whole_chain: Bool,
+  report: fn(Ring, Now) -> Bool,
+) -> Message {
+  while_folder_lasts(home, () => {
+    var link = connect_and_report(home, report)
+    answer = ask_for_ticket(home, edit link, :wait(name, is_for_whole_chain), report)
+    :waiting(ticket) = answer else return answer
+    hold_ticket(home, edit link, ticket, report)
+  })
+}
+
+// A daemon gives a ticket or a refusal at once, so this gives up if neither comes.
+fn ask_for_ticket(
+  home: Home,
+  edit link: Link,
+  request: Request,
+  report: fn(Ring, Now) -> Bool,
+) -> Message {
+  began = Clock.monotonic()
+  loop {
+    if tasks.limit_waits(patience, () => link.ask(request)) is some(answer) { return answer }
+    if clock.since(began) >= patience { fail error.other("the daemon didn't answer") }
+    link = connect_and_report(home, report)
+  }
+}
+
+// A daemon says nothing more until the wait is over, which may be years and many daemons later. So
+// this has no time limit, though each attempt to connect has its own.
+fn hold_ticket(
+  home: Home,
+  edit link: Link,
+  ticket: Ticket,
+  report: fn(Ring, Now) -> Bool,
+) -> Message {
+  if link.next() is some(outcome) { return outcome }
+  loop {
+    link = connect_and_report(home, report)
+    if link.ask(:keep_waiting(ticket)) is some(outcome) { return outcome }
+  }
+}
+
+// If the folder is lost, this cuts `waiting` short, and gives that as the reason for its failure.
+fn while_folder_lasts<E>(home: Home, waiting: fn() -> Message fails E) -> Message {
+  tasks.cancel_when(waiting, () => watch_folder(home)) catch failure {
     if home.is_lost() {
       fail error.other("the timer is gone, since {home.folder} was removed")
     }
@@ -42,39 +98,6 @@ pub fn call(home: Home, request: Request, report: fn(Ring, Now) -> Bool) -> Mess
 // Returns when the folder is lost, or this task is canceled.
 fn watch_folder(home: Home) {
   while tasks.sleep(folder_check_interval) is :woke and not home.is_lost() {}
-}
-
-fn converse(home: Home, request: Request, report: fn(Ring, Now) -> Bool) -> Message {
-  var link = connect_and_report(home, report)
-  answer = first_answer(home, edit link, request, report)
-  :waiting(ticket) = answer else return answer
-
-  // A waiter whose daemon dies starts another, so it still wakes on time.
-  var outcome = link.next()
-  loop {
-    if outcome is some(message) { return message }
-    link = connect_and_report(home, report)
-    outcome = link.ask(:keep_waiting(ticket))
-  }
-}
-
-// An order is sent only once. A wait changes nothing, so it's sent again if its daemon dies.
-fn first_answer(
-  home: Home,
-  edit link: Link,
-  request: Request,
-  report: fn(Ring, Now) -> Bool,
-) -> Message {
-  began = Clock.monotonic()
-  loop {
-    if tasks.limit_waits(patience, () => link.ask(request)) is some(answer) { return answer }
-    if request is :order(_) {
-      fail error.other("the daemon didn't answer, so this may or may not have been done")
-    }
-
-    if clock.since(began) >= patience { fail error.other("the daemon didn't answer") }
-    link = connect_and_report(home, report)
-  }
 }
 
 fn connect_and_report(home: Home, report: fn(Ring, Now) -> Bool) -> Link {

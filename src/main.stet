@@ -4,17 +4,18 @@ import error
 import io
 import system
 import unix
-import zone
+import zone { Zone }
 import ./arguments
 import ./board { Order }
 import ./client
 import ./daemon
+import ./dial { Now }
 import ./display { Display }
 import ./home { Home }
 import ./hook
 import ./plan { Length, Plan, RoundCount, Rounds }
-import ./protocol { Request }
-import ./timer { Kind, Name }
+import ./protocol { Message }
+import ./timer { Kind, Name, Ring }
 
 // Named timers that all your terminals share.
 type Command is cli.Cli =
@@ -90,7 +91,7 @@ fn run(command: Command) -> u8 {
     :resume(name) => send_order(:change(name, :resume))
     :snooze(name, length) => send_order(:change(name, :snooze(length else usual_snooze)))
     :next(name) => send_order(:change(name, :next))
-    :wait(name, options) => send(:wait(name, options.all))
+    :wait(name, options) => wait_for(name, options.all)
     :list(name) => send_order(:list(name))
     :rename(from, to) => send_order(:rename(from, to))
     :cancel(name) => send_order(:cancel(name))
@@ -141,18 +142,32 @@ fn start(name: Name, kind: Kind, hook_line: Text?) -> u8 {
   send_order(:start(name, kind, hook_line.map(line => hook.from_here(line))))
 }
 
-fn send_order(order: Order) -> u8 { send(:order(order)) }
-
-fn send(request: Request) -> u8 {
+fn send_order(order: Order) -> u8 {
   local_zone = zone.local(system.time_zone())
-  answer = client.call(Home.open(), request, (ring, now) => {
-    line = "timer: {Display { now, zone: local_zone }.missed(ring)}\n"
-    Stderr.write(line) is :done and not hook.is_inside_one()
+  answer =
+    client.send_order(Home.open(), order, (ring, now) => report_missed(ring, now, local_zone))
+  print_answer(answer, local_zone, is_for_cancel: order is :cancel(_))
+}
+
+fn wait_for(name: Name, is_for_whole_chain: Bool) -> u8 {
+  local_zone = zone.local(system.time_zone())
+  answer = client.wait_for(Home.open(), name, is_for_whole_chain, (ring, now) => {
+    report_missed(ring, now, local_zone)
   })
 
+  print_answer(answer, local_zone)
+}
+
+// Returns whether anyone has seen the report.
+fn report_missed(ring: Ring, now: Now, local_zone: Zone) -> Bool {
+  report = "timer: {Display { now, zone: local_zone }.missed(ring)}\n"
+  Stderr.write(report) is :done and not hook.is_inside_one()
+}
+
+// Returns the command's exit code.
+fn print_answer(answer: Message, local_zone: Zone, is_for_cancel: Bool = false) -> u8 {
   output = match answer {
-    :done([canceled], now) if request is :order(:cancel(_)) =>
-      Display { now, zone: local_zone }.canceled(canceled)
+    :done([canceled], now) if is_for_cancel => Display { now, zone: local_zone }.canceled(canceled)
     :done(timers, now) => Display { now, zone: local_zone }.table(timers)
     :rang(ring, now) => Display { now, zone: local_zone }.ring(ring) + "\n"
     :refused(refusal) =>
