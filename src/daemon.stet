@@ -1,16 +1,13 @@
 // The daemon's event loop, which owns the board and every connection.
 import bytes
 import clock
-import conns { Conns }
-import error
+import conns
 import exec
 import file_details
 import io
 import net
-import system
-import tasks
-import unix
 import ./board { Board, Order }
+import ./callers { CallerId, Callers }
 import ./clocks { Boot }
 import ./dial { Now }
 import ./home { Home }
@@ -18,7 +15,7 @@ import ./hook { Hooks }
 import ./post { Post }
 import ./protocol { Message, Request }
 import ./store { Saved }
-import ./timer { Ticket }
+import ./timer { Name, Ticket }
 
 // A sleep doesn't notice the clock being set or the machine being suspended, so none is longer than
 // this.
@@ -35,8 +32,6 @@ const save_interval = 1m - longest_sleep
 // How long the daemon stays with nothing to do, so that the command that started it can connect.
 const linger = 2s
 
-type CallerId = distinct Int
-
 type Daemon {
   home: read Home,
   boot: Boot,
@@ -48,13 +43,8 @@ type Daemon {
   is_disk_failing: Bool = false,
   // When it last looked at the steady clock.
   last_look: Moment? = none,
-  connections: Conns<CallerId>,
-  // What has arrived of each request that isn't complete yet.
-  unread: Map<CallerId, List<u8>> = Map(),
-  waiters: Map<CallerId, Ticket> = Map(),
-  max_waiters: Int,
+  callers: Callers,
   hooks: Hooks = Hooks.new(),
-  callers_seen: Int = 0,
 }
 
 // Serves until nothing remains to be timed. Returns at once if another daemon is running.
@@ -82,19 +72,7 @@ pub fn run(home: Home) {
 }
 
 fn Daemon.load(home: Home) -> Daemon {
-  :ok(file_limit, _) =
-    Process.resource_limit(:files) else fail error.other("the limit on open files can't be read")
-
-  // Each caller holds an open file. A third are kept for saves and hooks, so further callers queue
-  // at the socket. Waiters get only half, so that the queue keeps moving.
-  max_waiters = file_limit / 2
-  connections = Conns<CallerId>.new(conns.Limits {
-    max_unsent_bytes: system.no_limit,
-    max_connections: file_limit * 2 / 3,
-    idle_timeout: forever,
-    write_timeout: forever,
-  })
-
+  callers = Callers.new()
   sample = clocks.sample()
   Saved { board, boot, at } = store.load(home) else {
     first = Boot.first(sample)
@@ -104,20 +82,19 @@ fn Daemon.load(home: Home) -> Daemon {
       board: Board.new(),
       saved_at: first.now(),
       has_had_file: false,
-      connections,
-      max_waiters,
+      callers,
     }
   }
 
   saved_at = if boot.id == sample.boot_id { at } else { none }
-  Daemon { home, boot: boot.carried_to(at, sample), board, saved_at, connections, max_waiters }
+  Daemon { home, boot: boot.carried_to(at, sample), board, saved_at, callers }
 }
 
 fn Daemon.serve(edit self, edit post: Post) {
   // It doesn't leave a timer, a command that it has greeted, a hook or a save unfinished.
   claim if succeeds {
     not @board.has_anything_to_time()
-      and @connections.is_empty()
+      and @callers.is_empty()
       and @board.owed.is_empty()
       and @saved_at is not none
   }
@@ -141,15 +118,15 @@ fn Daemon.serve(edit self, edit post: Post) {
 
     // The clock is read again, since a save may have taken a while.
     sleep = min(@board.next_due_in(@boot.now()) else longest_sleep, longest_sleep)
-    tasks.limit_waits(sleep, () => @connections.wait_and_accept([post.listener_id()]))
+    @callers.wait_for_events(post.listener_id(), at_most: sleep)
     post.maintain()
-    while @connections.next() is some(event) { @handle(event) }
+    while @callers.next_event() is some(event) { @handle(event) }
   }
 }
 
 fn Daemon.is_needed(self) -> Bool {
   @board.has_anything_to_time()
-    or not @connections.is_empty()
+    or not @callers.is_empty()
     or @saved_at is none
     or not @board.owed.is_empty()
 }
@@ -198,11 +175,11 @@ fn Daemon.catch_up(edit self) -> Now {
 
 fn Daemon.wake_waiters(edit self, now: Now) {
   // Nobody is left waiting for a timer that has rung or been canceled.
-  claim every _, ticket in @waiters { @board.ring_for(ticket) returns none }
+  claim every _, ticket in @callers.waiters { @board.ring_for(ticket) returns none }
 
-  waiters = copy @waiters
+  waiters = copy @callers.waiters
   for caller, ticket in waiters {
-    invariant every waiter, held in @waiters {
+    invariant every waiter, held in @callers.waiters {
       _rest.has(waiter) or @board.ring_for(held) returns none
     }
 
@@ -212,13 +189,17 @@ fn Daemon.wake_waiters(edit self, now: Now) {
 
 fn Daemon.wake_or_hold(edit self, caller: CallerId, ticket: Ticket, now: Now) {
   claim if @board.ring_for(ticket) returns none {
-    @waiters.get(caller) == ticket and Daemon.answer never called
+    @callers.waiters.get(caller) == ticket and Callers.answer never called
   } else {
-    not @waiters.has(caller) and Daemon.answer called
+    not @callers.waiters.has(caller) and Callers.answer called
   }
 
-  rang = @board.ring_for(ticket) catch refusal { return @answer(caller, :refused(refusal)) }
-  if rang is some(ring) { @answer(caller, :rang(ring, now)) } else { @waiters[caller] = ticket }
+  rang = @board.ring_for(ticket) catch refusal { return @callers.answer(caller, :refused(refusal)) }
+  if rang is some(ring) {
+    @callers.answer(caller, :rang(ring, now))
+  } else {
+    @callers.hold(caller, ticket)
+  }
 }
 
 // The file's record of both clocks measures a reboot, so it can go stale though no timer changes.
@@ -260,56 +241,51 @@ fn Daemon.handle(edit self, take event: conns.Event<CallerId>) {
 
   match take event {
     :accepted(connection, _) => if protocol.is_same_user(connection) { @greet(connection) }
-    :data(caller, chunk) => @receive(caller, chunk)
-    :read_closed(caller) => @connections.close(caller)
-    :closed(caller, _) => {
-      @unread.swap_remove(caller)
-      @waiters.swap_remove(caller)
+    :data(caller, chunk) => if @callers.gather(caller, chunk) is some(request) {
+      @serve_request(caller, request)
     }
+    :read_closed(caller) => @callers.close(caller)
+    :closed(caller, _) => @callers.forget(caller)
     :writable(_) => {}
   }
 }
 
 fn Daemon.greet(edit self, take connection: net.Conn) {
-  @callers_seen += 1
-  caller = CallerId(@callers_seen)
-  if not @connections.add(caller, connection) { panic("each caller has a new id") }
-
-  @unread[caller] = []
+  caller = @callers.add(connection)
   now = @catch_up()
-  @send(caller, :greeting(@board.missed, now))
+  @callers.send(caller, :greeting(@board.missed, now))
 }
 
-// A connection carries one request, and anything after that is ignored.
-fn Daemon.receive(edit self, caller: CallerId, chunk: [u8]) {
-  // That instant is after the request arrived, however long ago its caller was greeted.
+fn Daemon.serve_request(edit self, caller: CallerId, request: [u8]) {
+  // An order is carried out as of an instant after it arrived, however long ago its caller was
+  // greeted.
   claim before Board.apply(_, _, _) { Daemon.catch_up returned _ }
-
-  edit received = @unread.get(caller) else return
-  received.extend(chunk)
-  body = protocol.take_frame(edit received) else return
-  @unread.swap_remove(caller)
 
   // A timer whose time is up ends first, so that it can't be paused with less than nothing left.
   now = @catch_up()
-  match bytes.try_decode<Request>(body) {
-    some(:order(order)) => {
-      @answer(caller, @carry_out(order, now))
-      if order is :cancel(_) { @wake_waiters(now) }
-    }
-    some(:wait(_, _) | :keep_waiting(_)) if @waiters.size >= @max_waiters =>
-      @answer(caller, :failed("too many commands are waiting, for the daemon's ulimit -n"))
-    some(:wait(name, is_for_whole_chain)) => {
-      ticket = @board.ticket(name, is_for_whole_chain) catch refusal {
-        return @answer(caller, :refused(refusal))
-      }
-
-      @send(caller, :waiting(ticket))
-      @wake_or_hold(caller, ticket, now)
-    }
+  match bytes.try_decode<Request>(request) {
+    some(:order(order)) => @serve_order(caller, order, now)
+    some(:wait(_, _) | :keep_waiting(_)) if not @callers.has_room_for_waiter() =>
+      @callers.answer(caller, :failed("too many commands are waiting, for the daemon's ulimit -n"))
+    some(:wait(name, is_for_whole_chain)) => @begin_wait(caller, name, is_for_whole_chain, now)
     some(:keep_waiting(ticket)) => @wake_or_hold(caller, ticket, now)
-    none => @answer(caller, :failed(protocol.not_understood))
+    none => @callers.answer(caller, :failed(protocol.not_understood))
   }
+}
+
+fn Daemon.begin_wait(edit self, caller: CallerId, name: Name, is_for_whole_chain: Bool, now: Now) {
+  ticket = @board.ticket(name, is_for_whole_chain) catch refusal {
+    return @callers.answer(caller, :refused(refusal))
+  }
+
+  @callers.send(caller, :waiting(ticket))
+  @wake_or_hold(caller, ticket, now)
+}
+
+fn Daemon.serve_order(edit self, caller: CallerId, order: Order, now: Now) {
+  answer = @carry_out(order, now)
+  @callers.answer(caller, answer)
+  if order is :cancel(_) { @wake_waiters(now) }
 }
 
 fn Daemon.carry_out(edit self, order: Order, now: Now) -> Message {
@@ -347,15 +323,4 @@ fn Daemon.carry_out(edit self, order: Order, now: Now) -> Message {
   }
 
   :done(timers, now)
-}
-
-fn Daemon.answer(edit self, caller: CallerId, message: Message) {
-  @waiters.swap_remove(caller)
-  @send(caller, message)
-  @connections.close(caller)
-}
-
-// A caller that has gone needs no answer.
-fn Daemon.send(edit self, caller: CallerId, message: Message) {
-  _ = @connections.send(caller, protocol.frame(bytes.encode(message)))
 }
