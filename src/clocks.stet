@@ -3,6 +3,10 @@ import io
 import unix
 import ./dial { Now, is_in_range }
 
+// A sleep doesn't notice the clock being set or the machine being suspended, so none of the
+// daemon's is longer than this.
+pub const longest_sleep = 1s
+
 // `began` is what the steady clock read when the machine booted.
 pub data Boot { id: Text, began: Moment }
 

@@ -8,26 +8,19 @@ import io
 import net
 import ./board { Board, Order }
 import ./callers { CallerId, Callers }
-import ./clocks { Boot }
+import ./clocks { Boot, longest_sleep }
 import ./dial { Now }
 import ./home { Home }
 import ./hook { Hooks }
 import ./post { Post }
 import ./protocol { Message, Request }
+import ./saver { Saver }
 import ./store { Saved }
 import ./timer { Name, Ticket }
-
-// A sleep doesn't notice the clock being set or the machine being suspended, so none is longer than
-// this.
-const longest_sleep = 1s
 
 // If the daemon goes this long without looking at the time, it was stopped or the machine was
 // asleep, and that counts as downtime.
 const longest_gap = 5s
-
-// If the wall clock comes up slow after a reboot, timers lose the time since the last save. So
-// there's one every minute while any is counting, which may have to wait for a sleep to end.
-const save_interval = 1m - longest_sleep
 
 // How long the daemon stays with nothing to do, so that the command that started it can connect.
 const linger = 2s
@@ -36,11 +29,7 @@ type Daemon {
   home: read Home,
   boot: Boot,
   board: Board,
-  // When the board was saved, or none if the file may differ from it.
-  saved_at: Now?,
-  // A new folder needs no file until there's something to save.
-  has_had_file: Bool = true,
-  is_disk_failing: Bool = false,
+  saver: Saver,
   // When it last looked at the steady clock.
   last_look: Moment? = none,
   callers: Callers,
@@ -66,28 +55,16 @@ pub fn run(home: Home) {
 
   var post = Post.take_up(home) else return
   var daemon = Daemon.load(home)
-  daemon.board.number_timers_from(timer.first_serial())
   daemon.serve(edit post)
   post.leave()
 }
 
 fn Daemon.load(home: Home) -> Daemon {
   callers = Callers.new()
-  sample = clocks.sample()
-  Saved { board, boot, at } = store.load(home) else {
-    first = Boot.first(sample)
-    return Daemon {
-      home,
-      boot: first,
-      board: Board.new(),
-      saved_at: first.now(),
-      has_had_file: false,
-      callers,
-    }
-  }
-
-  saved_at = if boot.id == sample.boot_id { at } else { none }
-  Daemon { home, boot: boot.carried_to(at, sample), board, saved_at, callers }
+  (saver, board, boot) = Saver.load(home, clocks.sample())
+  var daemon = Daemon { home, boot, board, saver, callers }
+  daemon.board.number_timers_from(timer.first_serial())
+  daemon
 }
 
 fn Daemon.serve(edit self, edit post: Post) {
@@ -96,7 +73,7 @@ fn Daemon.serve(edit self, edit post: Post) {
     not @board.has_anything_to_time()
       and @callers.is_empty()
       and @board.owed.is_empty()
-      and @saved_at is not none
+      and @saver.is_up_to_date()
   }
 
   // The only trouble that makes it give up is seeing that its folder has gone or been replaced.
@@ -127,7 +104,7 @@ fn Daemon.serve(edit self, edit post: Post) {
 fn Daemon.is_needed(self) -> Bool {
   @board.has_anything_to_time()
     or not @callers.is_empty()
-    or @saved_at is none
+    or not @saver.is_up_to_date()
     or not @board.owed.is_empty()
 }
 
@@ -145,8 +122,8 @@ fn Daemon.catch_up(edit self) -> Now {
   }
 
   // The file is only taken to be up to date if nothing has changed, or the board has been saved.
-  claim if @saved_at is not none {
-    (old @saved_at is not none and identical(@board, old @board) and store.save never called)
+  claim if @saver.is_up_to_date() {
+    ((old @saver).is_up_to_date() and identical(@board, old @board) and store.save never called)
       or (last store.save(_, saved) returned _ and identical(saved.board, @board))
   }
 
@@ -164,12 +141,15 @@ fn Daemon.catch_up(edit self) -> Now {
 
   // Endings are announced before they're saved, so a crash in between repeats one, and loses none.
   if not rings.is_empty() {
-    @saved_at = none
+    @saver.mark_out_of_date()
     @wake_waiters(now)
   }
 
-  if @board.settle_owed(owed => @hooks.start(owed.ring, owed.is_missed)) { @saved_at = none }
-  @save_if_stale(now)
+  if @board.settle_owed(owed => @hooks.start(owed.ring, owed.is_missed)) {
+    @saver.mark_out_of_date()
+  }
+
+  @save_if_due(now)
   now
 }
 
@@ -202,38 +182,20 @@ fn Daemon.wake_or_hold(edit self, caller: CallerId, ticket: Ticket, now: Now) {
   }
 }
 
-// The file's record of both clocks measures a reboot, so it can go stale though no timer changes.
-// And someone may have removed it.
-fn Daemon.is_file_stale(self, now: Now) -> Bool {
-  at = @saved_at else return true
-  clocks.was_set_between(at, now)
-    or (now.steady - at.steady >= save_interval and @board.is_counting())
-    or (@has_had_file and store.is_missing(@home))
-}
-
 // Timers go on ending while the disk fails, and this tries again each time.
-fn Daemon.save_if_stale(edit self, now: Now) {
-  if not @is_file_stale(now) { return }
-
-  @save(@board, now) catch e {
-    if not @is_disk_failing { Log.line("timer: the timers couldn't be saved: {e}") }
-    @is_disk_failing = true
-  }
+fn Daemon.save_if_due(edit self, now: Now) {
+  if not @saver.is_save_due(@board, now) { return }
+  @save(@board, now) catch e { @saver.log_failure(e) }
 }
 
 // Makes `board` the daemon's, once it's on the disk.
 fn Daemon.save(edit self, take board: Board, now: Now) {
-  claim if fails { @saved_at is none and identical(@board, old @board) }
+  claim if fails { not @saver.is_up_to_date() and identical(@board, old @board) }
   claim before store.save(_, saved) { saved.boot == old @boot and saved.at == now }
 
-  @saved_at = none  // A save that fails may still have replaced the file.
   saved = Saved { board, boot: @boot, at: now }
-  store.save(@home, saved)
-
+  @saver.save(saved)
   @board = saved.board
-  @saved_at = now
-  @has_had_file = true
-  @is_disk_failing = false
 }
 
 fn Daemon.handle(edit self, take event: conns.Event<CallerId>) {
@@ -297,7 +259,7 @@ fn Daemon.carry_out(edit self, order: Order, now: Now) -> Message {
   claim match result {
     :done(_, _) => Board.apply returned _
     :refused(_) => Board.apply failed _
-    :failed(_) => store.save failed _ and @saved_at is none
+    :failed(_) => store.save failed _ and not @saver.is_up_to_date()
     else => false
   }
 
