@@ -108,8 +108,9 @@ fn Daemon.is_needed(self) -> Bool {
     or not @board.owed.is_empty()
 }
 
-// Ends the timers whose time is up, and returns the time that it went by. Fails if the folder has
-// been removed, since the timers are then forgotten, and the lock keeps no other daemon out.
+// Does all that has fallen due: it ends timers, wakes their waiters, starts their hooks and saves.
+// Returns the time that it went by. Fails if the folder has been removed, since the timers are then
+// forgotten, and the lock keeps no other daemon out.
 fn Daemon.catch_up(edit self) -> Now {
   claim if succeeds {
     last Boot.now returned result and last Board.advance(_, result, _) returned _
@@ -135,22 +136,27 @@ fn Daemon.catch_up(edit self) -> Now {
   now = @boot.now()
   @home.fail_if_lost()
 
+  // Endings are announced before they're saved, so a crash in between repeats one, and loses none.
+  if @ring_due_timers(now) { @wake_waiters(now) }
+  @start_owed_hooks()
+  @save_if_due(now)
+  now
+}
+
+// Returns whether any rang.
+fn Daemon.ring_due_timers(edit self, now: Now) -> Bool {
   was_down = not (@last_look is some(last) and now.steady - last < longest_gap)
   @last_look = now.steady
-  rings = @board.advance(now, is_after_downtime: was_down)
+  if @board.advance(now, is_after_downtime: was_down).is_empty() { return false }
 
-  // Endings are announced before they're saved, so a crash in between repeats one, and loses none.
-  if not rings.is_empty() {
-    @saver.mark_out_of_date()
-    @wake_waiters(now)
-  }
+  @saver.mark_out_of_date()
+  true
+}
 
+fn Daemon.start_owed_hooks(edit self) {
   if @board.settle_owed(owed => @hooks.start(owed.ring, owed.is_missed)) {
     @saver.mark_out_of_date()
   }
-
-  @save_if_due(now)
-  now
 }
 
 fn Daemon.wake_waiters(edit self, now: Now) {
