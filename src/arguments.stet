@@ -14,11 +14,47 @@ pub fn parse_step(text: Str) -> Step? {
   Step { label, length: try Length.of(try time.parse_duration(length)) }
 }
 
+pub type TimeMistake = not_a_time | may_be_range
+
 // Reads a date and time, or a time of day, which means the next time that the clock shows it.
-pub fn parse_moment(text: Str, local_zone: Zone, now: Moment) -> Moment? {
-  padded = pad_hour(text)
-  time_of_day = time.TimeOfDay.parse(padded) else {
-    parsed = try zone.parse_iso8601(padded)
+// Finding the zone can fail, so that's left until the text is known not to be a range.
+pub fn parse_moment<E>(text: Str, find_zone: fn() -> Zone fails E, now: Moment) -> Moment {
+  parts = Parts.of(text)
+  if parts.may_be_range() { fail TimeMistake.may_be_range }
+  resolve(parts.with_padded_hour(), find_zone(), now) else fail TimeMistake.not_a_time
+}
+
+// A text that's cut where its date ends. The time includes any offset.
+data Parts { date: Str, separator: Str, time: Str }
+
+const separators = ascii_set(" Tt")
+
+// With no separator, all of the text counts as the time, though it may turn out to be a date.
+fn Parts.of(text: Str) -> Parts {
+  at = text.find_in(separators) else return Parts { date: "", separator: "", time: text }
+  Parts { date: text[..at], separator: text[at..at + 1], time: text[at + 1..] }
+}
+
+// A calendar writes a range as "2030-06-04 9:00-10:00", whose end could be an offset just as well.
+// It never writes a T or seconds, so with either of those the minus sign does begin an offset.
+fn Parts.may_be_range(self) -> Bool {
+  (start, some(_)) = @time.cut('-') else return false
+  @separator == " "
+    and not start.is_empty()
+    and start.bytes.all(byte => byte is '0'..='9' | ':' | ' ')
+    and start.count(":") <= 1
+}
+
+// The whole text, with a 0 before an hour of one digit.
+fn Parts.with_padded_hour(self) -> Text {
+  padding = if @time.bytes is ['0'..='9', ':', ..] { "0" } else { "" }
+  "{@date}{@separator}{padding}{@time}"
+}
+
+// The moment that an ISO 8601 text means, if it's read in this zone at this time.
+fn resolve(text: Str, local_zone: Zone, now: Moment) -> Moment? {
+  time_of_day = time.TimeOfDay.parse(text) else {
+    parsed = try zone.parse_iso8601(text)
     return next_instant(parsed.moment_in(local_zone), now)
   }
 
@@ -28,25 +64,6 @@ pub fn parse_moment(text: Str, local_zone: Zone, now: Moment) -> Moment? {
 
   tomorrow = LocalTime { date: try today.plus_days(1), time: time_of_day }
   next_instant(local_zone.to_moment(tomorrow), now)
-}
-
-// Whether this has a date, a space, a time with no seconds and then a minus sign, as a calendar's
-// "2030-06-04 9:00-10:00" does. What follows could be an offset just as well.
-pub fn may_be_range(text: Str) -> Bool {
-  (date, some(times)) = text.cut(' ') else return false
-  (start, some(_)) = times.cut('-') else return false
-  not date.lower_ascii().has('t')
-    and not start.is_empty()
-    and start.bytes.all(byte => byte is '0'..='9' | ':' | ' ')
-    and start.count(":") <= 1
-}
-
-// Puts a 0 before an hour of one digit. The hour is what's between any date and the first colon.
-fn pad_hour(text: Str) -> Text {
-  colon = text.find(':') else return text
-  if text.bytes[..colon] is not ['0'..='9'] | [.., ' ' | 'T' | 't', '0'..='9'] { return text }
-
-  "{text[..colon - 1]}0{text[colon - 1..]}"
 }
 
 // When the clocks change, they show some times twice and skip others.

@@ -12,13 +12,16 @@ test parse_step {
 }
 
 // Reads a time that's typed in Berlin. `now` is in UTC.
-fn moment_in_berlin(text: Str, now: Str) -> Moment? {
+fn moment_in_berlin(text: Str, now: Str) -> Moment {
   berlin = zone.parse_posix("CET-1CEST,M3.5.0,M10.5.0/3") else panic("it's a valid rule")
-  parse_moment(text, berlin, time.parse("{now}:00Z") else panic("it's a valid time"))
+  parse_moment(text, () => berlin, time.parse("{now}:00Z") else panic("it's a valid time"))
 }
 
-// The same, as a minute in UTC.
-fn in_berlin(text: Str, now: Str) -> Text? { zone.format("%FT%R", try moment_in_berlin(text, now)) }
+// The same, as a minute in UTC, or none if it isn't a time.
+fn in_berlin(text: Str, now: Str) -> Text? {
+  moment = moment_in_berlin(text, now) catch :not_a_time { return none }
+  zone.format("%FT%R", moment)
+}
 
 test in_berlin {
   "14:30", "2027-01-06T09:00"               => "2027-01-06T13:30"
@@ -43,9 +46,15 @@ test "an hour means the same with or without a 0 before it, in every form of a t
   date = each("", "2027-03-28 ", "2027-10-31T", "2027-10-31t", "2027-W10-3T", "2027-063 ")
   rest = each(":00", ":30", ":59:07", ":05:00.5")
   offset = if date == "" { "" } else { each("", "Z", "+02:00", " -0330", "+01[Europe/Paris]") }
+  may_be_range = date.ends_with(" ") and rest is ":00" | ":30" and offset == " -0330"
   for hour in 0..=9 {
-    due = moment_in_berlin("{date}0{hour}{rest}{offset}", now)
-    expect due is not none and moment_in_berlin("{date}{hour}{rest}{offset}", now) == due
+    short = "{date}{hour}{rest}{offset}"
+    padded = "{date}0{hour}{rest}{offset}"
+    if may_be_range {
+      for text in [short, padded] { expect moment_in_berlin(text, now) fails :may_be_range }
+    } else {
+      expect moment_in_berlin(short, now) == moment_in_berlin(padded, now)
+    }
   }
 }
 

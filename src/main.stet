@@ -5,7 +5,7 @@ import io
 import system
 import unix
 import zone { Zone }
-import ./arguments
+import ./arguments { TimeMistake }
 import ./board { Order }
 import ./client
 import ./daemon
@@ -130,27 +130,30 @@ fn read_plan(words: [Text], options: Start) -> Plan {
 }
 
 fn read_moment(text: Str) -> Moment {
-  if arguments.may_be_range(text) {
-    fail cli.invalid("timer", "a range isn't taken. Write an offset as in 2030-06-04T14:30-05:00")
+  arguments.parse_moment(text, () => find_local_zone(), Clock.now()) catch TimeMistake(mistake) {
+    fail match mistake {
+      :may_be_range =>
+        cli.invalid("timer", "a range isn't taken. Write an offset as in 2030-06-04T14:30-05:00")
+      :not_a_time => cli.invalid("timer", "{text} isn't a time such as 14:30 or 2030-06-04T14:30")
+    }
   }
-
-  arguments.parse_moment(text, zone.local(system.time_zone()), Clock.now())
-    else fail cli.invalid("timer", "{text} isn't a time such as 14:30 or 2030-06-04T14:30")
 }
+
+fn find_local_zone() -> Zone { zone.local(system.time_zone()) }
 
 fn start(name: Name, kind: Kind, hook_line: Text?) -> u8 {
   send_order(:start(name, kind, hook_line.map(line => hook.from_here(line))))
 }
 
 fn send_order(order: Order) -> u8 {
-  local_zone = zone.local(system.time_zone())
+  local_zone = find_local_zone()
   answer =
     client.send_order(Home.open(), order, (ring, now) => report_missed(ring, now, local_zone))
   print_answer(answer, local_zone, is_for_cancel: order is :cancel(_))
 }
 
 fn wait_for(name: Name, is_for_whole_chain: Bool) -> u8 {
-  local_zone = zone.local(system.time_zone())
+  local_zone = find_local_zone()
   answer = client.wait_for(Home.open(), name, is_for_whole_chain, (ring, now) => {
     report_missed(ring, now, local_zone)
   })
