@@ -1,6 +1,6 @@
 // Each command, as a user sees it.
 import server/scenarios { move_clock, run_command, wait }
-import ./machine { from_eight, on_machine, refusal, set_clock, timer, wait_until }
+import ./machine { from_eight, on_machine, refusal, timer, wait_until }
 
 with scenarios
 
@@ -194,8 +194,7 @@ test "an appointment is in the terminal's time zone, and has to be in the future
 }
 
 test "an appointment's hour may have one digit, on the 24-hour clock" {
-  on_machine(() => {
-    set_clock("2030-06-04T08:00:00Z")
+  from_eight(() => {
     expect timer("at a 9:30") == "a  running  1h30m left  appointment, ends at 09:30:00\n"
     expect timer("at b 9:30:15").ends_with("ends at 09:30:15\n")
     expect timer("at c 2:30").ends_with("ends at 2030-06-05 02:30:00\n")
@@ -207,8 +206,7 @@ test "an appointment's hour may have one digit, on the 24-hour clock" {
 }
 
 test "any other time with too few or too many digits, or out of range, is a mistake" {
-  on_machine(() => {
-    set_clock("2030-06-04T08:00:00Z")
+  from_eight(() => {
     mistake = each("9", "930", "9:5", "9:60", "009:30", "24:00", "9:30:5", "2030-6-05 09:30")
     expect run_command("at a '{mistake}'").exit_code == 2
     expect timer("list") == ""

@@ -6,7 +6,7 @@ import server/scenarios {
   CommandResult, main_host, move_clock, read_file, run_command, set_disk_fault, wait, write_file,
 }
 import ./machine {
-  daemon_is_running, latest_daemon, on_machine, reboot, shell_runs, state_file, timer,
+  daemon_is_running, latest_daemon, lines_told, on_machine, reboot, shell_runs, state_file, timer,
 }
 
 with scenarios
@@ -176,7 +176,7 @@ test "timers that ended during the same downtime are each reported once, with th
       """
 
     _ = timer("list")
-    expect shell_runs().map(run => Text(run.variables["TIMER_ENDED_AT"].first_bytes(19)))
+    expect lines_told(["ENDED_AT"]).map(ended => Text(ended.first_bytes(19)))
       == ["2027-03-01T09:03:00", "2027-03-01T09:07:00"]
   })
 }
@@ -198,7 +198,7 @@ test "a timer that ended during downtime is reported once, and its command runs 
 
     reboot(1s)
     _ = timer("list")
-    expect shell_runs().map(run => run.variables["TIMER_MISSED"]) == ["1"]
+    expect lines_told(["MISSED"]) == ["1"]
   })
 }
 
@@ -212,8 +212,7 @@ test "a chain keeps its place through downtime, and runs one command for all tha
     }
 
     _ = timer("wait study")
-    expect shell_runs().map(run => "{run.variables["TIMER_COUNT"]} {run.variables["TIMER_MISSED"]}")
-      == ["9 1", "1 0"]
+    expect lines_told(["COUNT", "MISSED"]) == ["9 1", "1 0"]
   })
 }
 
@@ -234,7 +233,7 @@ test "five seconds without a look at the clock is downtime, and less isn't" {
     wait(gap)
     latest_daemon().signal(:cont)
     expect run_command("list").stderr.contains("while the daemon was down") == is_downtime
-    expect shell_runs().map(run => run.variables["TIMER_MISSED"] == "1") == [is_downtime]
+    expect lines_told(["MISSED"]) == [if is_downtime { "1" } else { "0" }]
   })
 }
 

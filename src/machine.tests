@@ -19,6 +19,7 @@ const pid_file = "/daemon.pid"
 const file_limit_file = "/daemon.file-limit"
 const boot_id_file = "/proc/sys/kernel/random/boot_id"
 
+// The machine's clock begins at 2027-03-01 09:00 UTC. For `wait_until`, use `from_eight` instead.
 pub fn on_machine(scene: fn()) {
   scenarios.run(
     main.main,
@@ -88,6 +89,7 @@ pub fn install_state(saved: [u8], now: Str) {
   write_file(state_file, saved)
 }
 
+// Runs a scene that begins at 2030-06-04 08:00 UTC.
 pub fn from_eight(scene: fn()) {
   on_machine(() => {
     set_clock("2030-06-04T08:00:00Z")
@@ -95,9 +97,11 @@ pub fn from_eight(scene: fn()) {
   })
 }
 
-// Commands take a few milliseconds, so this goes a little past the minute.
+// Waits until a time on `from_eight`'s day. Commands take a few milliseconds, so this goes a little
+// past the minute.
 pub fn wait_until(minute: Str) {
   gap = (time.parse("2030-06-04T{minute}:00.2Z") else panic("it's a valid time")) - Clock.now()
+  expect 0s <= gap < 24h
   wait(gap, jumps: gap / 1s + 1)  // The daemon would take longer jumps for downtime.
 }
 
@@ -122,6 +126,21 @@ pub fn set_file_limit(limit: Int) { write_file(file_limit_file, "{limit}") }
 pub fn latest_daemon() -> HostProcess {
   pid = read_file(pid_file)?.to_int() else panic("a daemon has started")
   process_with_pid(pid)
+}
+
+// Starts a command, and runs it and the daemon by turns. In five turns it connects, is greeted,
+// asks, is answered and reads the answer. Both are left stopped.
+pub fn start_by_turns(arguments: Str, turns: Size) -> HostProcess {
+  daemon = latest_daemon()
+  daemon.signal(:stop)
+  command = start_command(arguments)
+  for process in [command, daemon, command, daemon, command].first_items(turns) {
+    process.signal(:cont)
+    wait(100ms)
+    process.signal(:stop)
+  }
+
+  command
 }
 
 // Starts a stand-in for the daemon, which mustn't be running, and returns its process id.

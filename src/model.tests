@@ -283,16 +283,20 @@ fn World.compare_waiters(self) {
   for waiter in @waiters { expect waiter.process.exit_code() == waiter.exit_code }
 }
 
+fn World.act_and_compare(edit self, actions: [Action], are_waiters_stopped: Bool = false) {
+  for action in actions {
+    @act(action)
+    @compare()
+    if not are_waiters_stopped { @compare_waiters() }
+  }
+}
+
 test "the whole program agrees with a plain model" (tea: Kind, egg: Kind, actions: Actions) {
   on_machine(() => {
     var world = World { wall: Clock.now() }
     world.start(:tea, tea)
     world.start(:egg, egg)
-    for action in actions {
-      world.act(action)
-      world.compare()
-      world.compare_waiters()
-    }
+    world.act_and_compare(actions)
   })
 }
 
@@ -302,11 +306,7 @@ test "a held chain agrees with the model" (lengths: Lengths, label: Ticks, actio
     var world = World { wall: Clock.now() }
     world.start(:tea, :chain(lengths, 3, :everywhere))
     world.start(:egg, :chain(lengths, none, :after(label)))
-    for action in [Action.pass(3), :pass(3)] + actions {
-      world.act(action)
-      world.compare()
-      world.compare_waiters()
-    }
+    world.act_and_compare([Action.pass(3), :pass(3)] + actions)
   })
 }
 
@@ -317,11 +317,7 @@ test "a renamed timer agrees with the model" (first: Kind, second: Kind, actions
     world.start(:tea, first)
     for is_for_all in [false, true] { world.wait_for(:tea, is_for_all) }
     world.compare_waiters()
-    for action in [Action.rename(:tea, :egg), :start(:tea, second)] + actions {
-      world.act(action)
-      world.compare()
-      world.compare_waiters()
-    }
+    world.act_and_compare([Action.rename(:tea, :egg), :start(:tea, second)] + actions)
   })
 }
 
@@ -337,10 +333,8 @@ test "a waiter's answer is the same if it's cut off for a while" (tea: Kind, act
     world.compare()
 
     // These two would kill the waiters, and leave nothing to compare.
-    for action in actions.filter(drawn => drawn is not :kill(_, _) | :reboot(_)) {
-      world.act(action)
-      world.compare()
-    }
+    survivable = actions.filter(drawn => drawn is not :kill(_, _) | :reboot(_))
+    world.act_and_compare(survivable, are_waiters_stopped: true)
 
     for waiter in world.waiters { waiter.process.signal(:cont) }
     world.compare_waiters()

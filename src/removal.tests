@@ -4,7 +4,8 @@ import sim
 import time
 import server/scenarios { HostProcess, main_host, start_command, wait }
 import ./machine {
-  from_eight, home_folder, latest_daemon, lines_told, socket_file, state_file, timer, wait_until,
+  from_eight, home_folder, latest_daemon, lines_told, socket_file, start_by_turns, state_file,
+  timer, wait_until,
 }
 
 with scenarios
@@ -149,16 +150,7 @@ test "whatever a waiter and its daemon are doing, it gives up within 5 seconds o
   from_eight(() => {
     _ = timer("start tea 1h")
     daemon = latest_daemon()
-    daemon.signal(:stop)
-    waiter = start_command(each("wait tea", "wait tea --all"))
-
-    // They run by turns, so the waiter connects, is greeted, asks and gets its ticket.
-    for process in [waiter, daemon, waiter, daemon, waiter].first_items(each(1..=5)) {
-      process.signal(:cont)
-      wait(100ms)
-      process.signal(:stop)
-    }
-
+    waiter = start_by_turns(each("wait tea", "wait tea --all"), turns: each(1..=5))
     if each(false, true) {
       io.remove_tree(home_folder)
     } else {

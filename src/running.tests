@@ -1,7 +1,7 @@
 // The commands that timers run. The shell is a fake here, and test/hooks.sh uses the real one.
 import exec { Script }
 import server/scenarios { wait }
-import ./machine { daemon_is_running, on_machine, shell_runs, timer }
+import ./machine { daemon_is_running, lines_told, on_machine, shell_runs, timer }
 
 with scenarios
 
@@ -15,7 +15,7 @@ test "a timer runs its command once, when it ends" {
     wait(1m)
     _ = timer("list")
     [run] = shell_runs() else panic("it ran again")
-    expect run.line == "echo ready" and run.variables["TIMER_NAME"] == "tea"
+    expect run.line == "echo ready" and lines_told(["NAME"]) == ["tea"]
   })
 }
 
@@ -23,8 +23,7 @@ test "a chain's command is told each step and round" {
   on_machine(() => {
     _ = timer("start study work=2s rest=1s --rounds 2 --run bell")
     wait(10s)
-    expect shell_runs().map(run => "{run.variables["TIMER_STEP"]} {run.variables["TIMER_ROUND"]}")
-      == ["work 1", "rest 1", "work 2", "rest 2"]
+    expect lines_told(["STEP", "ROUND"]) == ["work 1", "rest 1", "work 2", "rest 2"]
   })
 }
 

@@ -4,7 +4,7 @@ import server/scenarios {
   CommandResult, HostProcess, main_host, move_clock, run_command, start_command, wait,
 }
 import ./machine {
-  daemon_is_running, latest_daemon, on_machine, refusal, set_file_limit, shell_runs,
+  daemon_is_running, latest_daemon, on_machine, refusal, set_file_limit, shell_runs, start_by_turns,
   start_odd_daemon, timer,
 }
 
@@ -115,18 +115,8 @@ test "a waiter that missed its ring with the daemon gets it, whatever became of 
 
 // Starts a command, and kills its daemon after this many turns of their exchange.
 fn start_as_the_daemon_dies(arguments: Str, turns: Size) -> HostProcess {
-  daemon = latest_daemon()
-  daemon.signal(:stop)
-  command = start_command(arguments)
-
-  // They run by turns, so the command connects, is greeted, asks and is answered.
-  for process in [command, daemon, command, daemon, command].first_items(turns) {
-    process.signal(:cont)
-    wait(100ms)
-    process.signal(:stop)
-  }
-
-  daemon.signal(:kill)
+  command = start_by_turns(arguments, turns)
+  latest_daemon().signal(:kill)
   command.signal(:cont)
   command
 }
