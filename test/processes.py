@@ -1,5 +1,8 @@
 #!/usr/bin/env python3
-"""Tests the built program, $PROGRAM, with real races, signals and sockets, in an empty folder."""
+"""Tests the built program, $PROGRAM, with real races, signals and sockets, in an empty folder.
+
+Each scene has a new folder, with no timers and no daemon. To run only some, give their names.
+"""
 import contextlib
 import os
 import pathlib
@@ -9,11 +12,13 @@ import signal
 import socket
 import struct
 import subprocess
+import sys
+import tempfile
 import time
 
-PROGRAM = os.environ["PROGRAM"]
-os.environ["XDG_STATE_HOME"] = os.path.abspath("state")
-FOLDER = os.path.abspath("state/timer")
+PROGRAM = os.path.abspath(os.environ["PROGRAM"])
+FOLDER = "state/timer"
+SOCKET = f"{FOLDER}/socket"
 
 
 def begin(*words, **options):
@@ -51,7 +56,7 @@ def timer(*words):
 def connect():
     connection = socket.socket(socket.AF_UNIX)
     connection.settimeout(30)
-    connection.connect("state/timer/socket")
+    connection.connect(SOCKET)
     return connection
 
 
@@ -65,23 +70,27 @@ def socket_count(pid):
     return sum(file.is_socket() for file in pathlib.Path(f"/proc/{pid}/fd").iterdir())
 
 
+def has_exited(pid):
+    try:
+        with open(f"/proc/{pid}/stat") as stat:
+            return stat.read().rpartition(") ")[2].startswith("Z")
+    except (FileNotFoundError, ProcessLookupError):
+        return True
+
+
 def wait_for_exit(pid):
-    deadline = time.monotonic() + 30
-    while time.monotonic() < deadline:
-        try:
-            with open(f"/proc/{pid}/stat") as stat:
-                if stat.read().rpartition(") ")[2].startswith("Z"):
-                    return
-        except (FileNotFoundError, ProcessLookupError):
-            return
-        time.sleep(0.02)
-    raise AssertionError("the daemon didn't exit")
+    eventually(lambda: has_exited(pid), "the daemon didn't exit")
 
 
 def kill_daemon(how=signal.SIGKILL):
     pid = daemon_pid()
     os.kill(pid, how)
     wait_for_exit(pid)
+
+
+def keep_a_daemon():
+    """Starts a timer that never ends, so that the daemon stays however slowly the scene runs."""
+    timer("stopwatch", "keeper")
 
 
 def racing_commands_share_one_daemon():
@@ -94,6 +103,7 @@ def racing_commands_share_one_daemon():
 
 
 def waiters_outlast_the_daemon():
+    keep_a_daemon()
     began = time.monotonic()
     timer("start", "tea", "2s")
     waiters = [begin("wait", "tea") for _ in range(20)]
@@ -105,7 +115,7 @@ def waiters_outlast_the_daemon():
 
 
 def downtime_is_reported():
-    timer("start", "eggs", "1h")
+    keep_a_daemon()
     timer("start", "toast", "2s")
     kill_daemon()
     time.sleep(2)
@@ -118,6 +128,7 @@ def downtime_is_reported():
 
 
 def bad_callers_hold_nobody_up():
+    timer("start", "eggs", "1h")
     pid = daemon_pid()
     with connect() as silent, connect() as garbled:
         silent.sendall(b"\0\0\1")
@@ -128,6 +139,7 @@ def bad_callers_hold_nobody_up():
 
 
 def a_daemon_that_does_not_understand_is_named():
+    timer("start", "eggs", "1h")
     paused = timer("pause", "eggs")
     with connect() as garbled:
         garbled.sendall(b"\0\0\0\3abc")
@@ -135,8 +147,8 @@ def a_daemon_that_does_not_understand_is_named():
     kill_daemon(signal.SIGTERM)
 
     # This script stands in for an older daemon, by saying what the real one just said.
-    os.remove("state/timer/socket")
-    with socket.create_server("state/timer/socket", family=socket.AF_UNIX) as listener:
+    os.remove(SOCKET)
+    with socket.create_server(SOCKET, family=socket.AF_UNIX) as listener:
         listener.settimeout(30)
         command = begin("start", "b", "3m", "--run", "true")
         with listener.accept()[0] as connection:
@@ -144,7 +156,6 @@ def a_daemon_that_does_not_understand_is_named():
             errors = command.communicate(timeout=60)[1]
     assert command.returncode == 3 and f"`kill {os.getpid()}`" in errors, errors
     assert timer("list", "eggs") == paused
-    timer("resume", "eggs")
 
 
 def large_loads_are_served():
@@ -181,7 +192,6 @@ def the_longest_chain_keeps_the_longest_name_through_a_kill():
 
 
 def a_daemon_that_runs_out_of_files_stays():
-    kill_daemon()
     finish(begin_with_64_files("start", "queue", "1h"))
     pid = daemon_pid()
     silent = [connect() for _ in range(80)]
@@ -202,8 +212,6 @@ def a_daemon_that_runs_out_of_files_stays():
 @contextlib.contextmanager
 def crowd_of_waiters(name, count):
     """Their daemon has room for them all, but one that they start can open only 64 files."""
-    kill_daemon()
-    timer("list")
     pid = daemon_pid()
     waiters = [begin_with_64_files("wait", name) for _ in range(count)]
     try:
@@ -225,6 +233,7 @@ def the_32_that_stay(waiters):
 
 
 def waiters_that_come_back_get_only_half_the_files():
+    keep_a_daemon()
     timer("start", "a", "3s", "--run", "echo rang >> rings")
     timer("pause", "a")
     with crowd_of_waiters("a", 100) as waiters:
@@ -247,7 +256,7 @@ def signal_and_settle(processes, how):
     time.sleep(0.5)
 
 
-def orders_get_through_a_crowd_that_comes_back(has_missed_timer):
+def orders_get_through_a_crowd_that_comes_back(has_missed_timer=False):
     timer("start", "rush", "1h")
     with crowd_of_waiters("rush", 100) as waiters:
         signal_and_settle(waiters, signal.SIGSTOP)
@@ -255,9 +264,9 @@ def orders_get_through_a_crowd_that_comes_back(has_missed_timer):
             timer("start", "missed", "1s")
         kill_daemon()
         time.sleep(1)
-        os.remove("state/timer/socket")
+        os.remove(SOCKET)
         daemon = begin_with_64_files("daemon")
-        eventually(lambda: os.path.exists("state/timer/socket"), "the daemon didn't start")
+        eventually(lambda: os.path.exists(SOCKET), "the daemon didn't start")
 
         # They run by turns, so the first order arrives when the whole crowd has connected, and none
         # of it has been turned away yet. The last order is behind them all.
@@ -277,13 +286,19 @@ def orders_get_through_a_crowd_that_comes_back(has_missed_timer):
         timer("cancel", "rush")
 
 
+def orders_get_through_a_crowd_that_has_a_missed_timer_to_report():
+    orders_get_through_a_crowd_that_comes_back(has_missed_timer=True)
+
+
 def a_removed_socket_comes_back():
+    timer("start", "eggs", "1h")
     pid = daemon_pid()
-    os.remove(f"{FOLDER}/socket")
+    os.remove(SOCKET)
     assert "running" in timer("list", "eggs") and daemon_pid() == pid
 
 
 def a_daemon_whose_folder_is_removed_gives_way():
+    keep_a_daemon()
     pid = daemon_pid()
     os.rename(FOLDER, "removed")
     timer("stopwatch", "fresh")
@@ -302,7 +317,6 @@ def names_listed():
 
 
 def a_daemon_that_is_starting_lines_leaves_the_next_folder_alone():
-    remove_folder()
     for n in range(200):
         timer("start", f"old{n}", "4s", "--run", "touch rang")
 
@@ -324,7 +338,6 @@ def a_daemon_that_is_starting_lines_leaves_the_next_folder_alone():
 
 
 def a_daemon_that_is_always_saving_leaves_the_next_folder_alone():
-    remove_folder()
     for n in range(20):
         timer("start", f"old{n}", "10ms", "--forever", "--run", "true")
 
@@ -338,6 +351,7 @@ def a_daemon_that_is_always_saving_leaves_the_next_folder_alone():
 
 
 def an_emptied_folder_is_filled_again():
+    timer("start", "new", "1h")
     row = timer("pause", "new")
     for name in os.listdir(FOLDER):
         os.remove(f"{FOLDER}/{name}")
@@ -347,7 +361,6 @@ def an_emptied_folder_is_filled_again():
 
 
 def a_crowd_of_waiters_gives_up_with_its_folder():
-    remove_folder()
     timer("start", "tea", "1h")
     pid = daemon_pid()
     waiters = [begin("wait", "tea") for _ in range(100)]
@@ -360,25 +373,42 @@ def a_crowd_of_waiters_gives_up_with_its_folder():
         assert (waiter.returncode, output) == (3, "") and "the timer is gone" in errors, errors
 
 
-try:
-    racing_commands_share_one_daemon()
-    waiters_outlast_the_daemon()
-    downtime_is_reported()
-    bad_callers_hold_nobody_up()
-    a_daemon_that_does_not_understand_is_named()
-    large_loads_are_served()
-    the_longest_chain_holds_through_a_kill()
-    the_longest_chain_keeps_the_longest_name_through_a_kill()
-    a_daemon_that_runs_out_of_files_stays()
-    waiters_that_come_back_get_only_half_the_files()
-    orders_get_through_a_crowd_that_comes_back(has_missed_timer=False)
-    orders_get_through_a_crowd_that_comes_back(has_missed_timer=True)
-    a_removed_socket_comes_back()
-    a_daemon_whose_folder_is_removed_gives_way()
-    a_daemon_that_is_starting_lines_leaves_the_next_folder_alone()
-    a_daemon_that_is_always_saving_leaves_the_next_folder_alone()
-    an_emptied_folder_is_filled_again()
-    a_crowd_of_waiters_gives_up_with_its_folder()
-finally:
-    # Any daemon that's left exits once its folder has gone.
-    shutil.rmtree("state", ignore_errors=True)
+SCENES = [
+    racing_commands_share_one_daemon,
+    waiters_outlast_the_daemon,
+    downtime_is_reported,
+    bad_callers_hold_nobody_up,
+    a_daemon_that_does_not_understand_is_named,
+    large_loads_are_served,
+    the_longest_chain_holds_through_a_kill,
+    the_longest_chain_keeps_the_longest_name_through_a_kill,
+    a_daemon_that_runs_out_of_files_stays,
+    waiters_that_come_back_get_only_half_the_files,
+    orders_get_through_a_crowd_that_comes_back,
+    orders_get_through_a_crowd_that_has_a_missed_timer_to_report,
+    a_removed_socket_comes_back,
+    a_daemon_whose_folder_is_removed_gives_way,
+    a_daemon_that_is_starting_lines_leaves_the_next_folder_alone,
+    a_daemon_that_is_always_saving_leaves_the_next_folder_alone,
+    an_emptied_folder_is_filled_again,
+    a_crowd_of_waiters_gives_up_with_its_folder,
+]
+
+
+def play(scene, top):
+    os.chdir(tempfile.mkdtemp(dir=top))
+    os.environ["XDG_STATE_HOME"] = os.path.abspath("state")
+    try:
+        scene()
+    finally:
+        remove_folder()  # Any daemon that's left exits once its folder has gone.
+
+
+def main():
+    top = os.getcwd()
+    scenes = {scene.__name__: scene for scene in SCENES}
+    for name in sys.argv[1:] or scenes:
+        play(scenes[name], top)
+
+
+main()
