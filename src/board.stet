@@ -41,14 +41,14 @@ pub fn Board.apply(edit self, order: Order, now: Now) -> List<Timer> {
     @missed.has(ring) or (order is :acknowledge(shown) and shown.has(ring))
   }
 
-  // No order removes or touches a timer that hasn't finished, unless it's the one that the order is
-  // about. So a rename never takes such a timer's name.
+  // An order leaves every other timer alone, but for finished ones that it replaces or clears. So
+  // neither a start nor a rename ever takes the name of a timer that hasn't finished.
   claim every name: Name {
-    if (old @timers).get(name) is some(timer)
-        and not timer.is_finished()
-        and not order.names(name) {
-      @timers.get(name) == timer
-    }
+    is_free = if (old @timers).get(name) is some(timer) { timer.is_finished() }
+    @timers.get(name) == (old @timers).get(name)
+      or order.acts_on(name)
+      or (is_free and order.takes(name))
+      or (is_free and order is :clear and not @timers.has(name))
   }
 
   // Whatever the two names are, a rename loses no unfinished timer, and none of its time.
@@ -93,14 +93,6 @@ pub fn Board.apply(edit self, order: Order, now: Now) -> List<Timer> {
     :list(name) => self == old self and succeeds == if name is some(one) { @timers.has(one) }
     :clear => succeeds and every _, timer in @timers { not timer.is_finished() }
     :acknowledge(shown) => succeeds and every ring in shown { not @missed.has(ring) }
-  }
-
-  // It does nothing to the other timers either, except that a clear forgets the finished ones.
-  claim every name: Name {
-    order.names(name)
-      or (order is :start(taken, _, _) | :rename(_, taken) and taken == name)
-      or (order is :clear and not @timers.has(name))
-      or @timers.get(name) == (old @timers).get(name)
   }
 
   // No order stops a command that's due from being run, not even a cancel.
@@ -150,8 +142,14 @@ fn Board.is_in_use(self, name: Name) -> Bool {
   @timers.get(name) is some(timer) and not timer.is_finished()
 }
 
-spec fn Order.names(self, name: Name) -> Bool {
+// Whether the order is for the timer that has this name.
+spec fn Order.acts_on(self, name: Name) -> Bool {
   self is :change(named, _) | :rename(named, _) | :cancel(named) and named == name
+}
+
+// Whether the order would give this name to a timer.
+spec fn Order.takes(self, name: Name) -> Bool {
+  self is :start(taken, _, _) | :rename(_, taken) and taken == name
 }
 
 // Ends every step whose time is up, and returns the rings in the order that they were due.

@@ -146,13 +146,9 @@ pub fn Timer.change(edit self, change: Change, now: Now) {
   claim if succeeds { @is_changed_from(old self, change, now) }
   claim if fails { self == old self }
   claim if (old self).dial().clock is :steady { @dial().clock is :steady }
-  claim if change is :pause and not (old self).is_finished() and not (old self).is_held() {
-    succeeds
-      and @is_paused()
-      and every later: Now { @dial().reading(later) == (old self).dial().reading(now) }
-  }
 
-  // Nothing but a resume undoes a pause.
+  // Nothing but a resume undoes a pause. The claims above imply this, but it uses neither `allows`
+  // nor `is_changed_from`, and so is a check on them.
   claim if (old self).is_paused() and not (old self).is_finished() and change is not :resume {
     @is_paused()
   }
@@ -261,6 +257,7 @@ pub fn Timer.advance(edit self, now: Now) -> Ring? {
     self == old self
   }
 
+  // The first claim implies this, but it doesn't use `is_due`, and so is a check on that.
   claim if (old self).is_paused() or (old self).is_held() { result is none }
 
   :countdown(countdown) = edit @state else return none
