@@ -4,7 +4,7 @@
 1. Setting the clock moves my appointments, and never makes a countdown or a stopwatch gain or lose time, except across a reboot (see below).
 2. A paused timer keeps exactly the time that it had, and nothing in its chain ends until I resume it.
 3. A timer never ends early, and a chain never drifts, however late the daemon looks at it.
-4. When a timer ends I hear of it: its waiters wake and its line runs. If it ended while the daemon was down, that waits for my next command, which tells me so. README.md's Limits say when a line or a report can go astray.
+4. When a timer ends I hear of it: its waiters wake and its hook runs. If it ended while the daemon was down, that waits for my next command, which tells me so. README.md's Limits say when a hook or a report can go astray.
 5. Once a command has said that it's done, no crash undoes it, and nor does the kill that the upgrade message advises. That takes the state file to be left alone, or the daemon to have had time to replace it. A command that's refused changes nothing.
 6. All my terminals use the same daemon, even if they start it at the same moment, and no other user can use it. Another user may be able to keep it from starting.
 7. The daemon exits when nothing remains to be timed, and never before. A stopwatch, a paused timer and a held chain all remain to be timed.
@@ -38,11 +38,11 @@
 - A waiter whose daemon is killed starts another. It gets a ring that it missed meanwhile, even if the timer has since been snoozed, replaced, canceled or cleared. If the ring is no longer kept and the timer is forgotten, it's told that the timer was canceled.
 - Waiters may have half of the files that the daemon can open, by its limit when it started. Any more exit with 3, even if they were waiting under an earlier daemon. Commands of all kinds may have two thirds of those files, and any more queue until there's room.
 
-### Lines and missed timers
-- A timer's line runs once for all the steps that end together. It may run twice if the daemon dies just after starting it.
-- If the system has no room for a line's process, the daemon stays and tries again. It never waits for a line to finish, or stops one.
-- A missed timer is reported once, even if it's an older daemon that found it. But a command that a line runs leaves the report for the next command too, and so does one whose standard error can't be written.
-- An ending from before a rename keeps the old name in its report as a missed timer, and in a line that's still queued.
+### Hooks and missed timers
+- A timer's hook runs once for all the steps that end together. It may run twice if the daemon dies just after starting it.
+- If the system has no room for a hook's process, the daemon stays and tries again. It never waits for a hook to finish, or stops one.
+- A missed timer is reported once, even if it's an older daemon that found it. But a command that a hook runs leaves the report for the next command too, and so does one whose standard error can't be written.
+- An ending from before a rename keeps the old name in its report as a missed timer, and in a hook that's still queued.
 
 ### Clocks
 - A change of the wall clock, or a wake from sleep, is noticed within a second.
@@ -57,7 +57,7 @@
 
 ### The folder
 - The folder has to be an absolute path. Terminals with different folders have different daemons, and machines that share a home each need their own `XDG_STATE_HOME`.
-- Moving or replacing the folder counts as removing it, and ends the daemon. A command that's under way then exits with 3, and doesn't go on in a later folder. But if a line that was already due runs afterwards, any command in it acts on the new folder's timers.
+- Moving or replacing the folder counts as removing it, and ends the daemon. A command that's under way then exits with 3, and doesn't go on in a later folder. But if a hook that was already due runs afterwards, any command in it acts on the new folder's timers.
 - If the state file is lost or replaced while no daemon is running, its timers are forgotten. So long as the folder stays, their waiters exit with 1, and say that the timer was canceled.
 - A state file that can't be decoded is called damaged. It stops the daemon from starting, and is left as it is.
 - A log that's removed doesn't come back until the next daemon starts.

@@ -26,7 +26,7 @@ The name comes first, so `start` exits with 2 if it's given one that would be a 
 `at` takes one time, and not a range, which can't be told from an offset. So if a space parts the date from a time that has no seconds, as in `"2030-06-04 9:00-10:00"`, a minus offset exits with 2. Write such an offset as `2030-06-04T14:30-05:00`, or give the seconds.
 
 ## Renaming
-`timer rename OLD NEW` works on any timer, whether it's running, paused, held or ended, and prints its row. The timer keeps its time, its step and round, where it holds, its `--run` line and its waiters. Later endings show NEW, and OLD is free for another timer.
+`timer rename OLD NEW` works on any timer, whether it's running, paused, held or ended, and prints its row. The timer keeps its time, its step and round, where it holds, its hook and its waiters. Later endings show NEW, and OLD is free for another timer.
 
 It's refused if NEW belongs to another timer that hasn't ended. One that has ended is replaced, as it would be by `start`. Renaming a timer to its own name changes nothing.
 
@@ -48,7 +48,7 @@ While a chain is held:
 - It hasn't ended, so `clear` leaves it, its name is in use and the daemon keeps running. `cancel` forgets it.
 
 ## When a timer ends
-Its `--run` line is given to `/bin/sh` in the folder where you started the timer. Its output goes to the log. It gets that terminal's umask, its basic variables, such as PATH and DISPLAY (src/hook.stet lists them), and these:
+What you give to `--run` is the timer's **hook**. It's given to `/bin/sh` in the folder where you started the timer. Its output goes to the log. It gets that terminal's umask, its basic variables, such as PATH and DISPLAY (src/hook.stet lists them), and these:
 
 | Variable | Value |
 |-|-|
@@ -56,17 +56,17 @@ Its `--run` line is given to `/bin/sh` in the folder where you started the timer
 | `TIMER_STEP`, `TIMER_ROUND` | The label of the step that ended, and its round, from 1 |
 | `TIMER_ENDED_AT` | When it ended, in UTC |
 | `TIMER_MISSED` | 1 if that was during downtime, or else 0 |
-| `TIMER_COUNT` | How many steps have ended since the line last ran, which may be many after downtime |
+| `TIMER_COUNT` | How many steps have ended since the hook last ran, which may be many after downtime |
 | `TIMER_HELD` | 1 if that ending left the chain held, or else 0 |
 
-A line that acts on its own timer should call it `"$TIMER_NAME"`, as in `--run 'timer snooze "$TIMER_NAME" 1h'`. A name that's spelled out may belong to another timer after a rename.
+A hook that acts on its own timer should call it `"$TIMER_NAME"`, as in `--run 'timer snooze "$TIMER_NAME" 1h'`. A name that's spelled out may belong to another timer after a rename.
 
-Timers go on while the daemon is down, or the machine is asleep or off, though a chain goes only as far as its first hold. Your next command reports any that ended meanwhile, and their lines are run. Nothing starts the daemon at boot, so put `timer list` in your login script to have timers ring after one.
+Timers go on while the daemon is down, or the machine is asleep or off, though a chain goes only as far as its first hold. Your next command reports any that ended meanwhile, and their hooks are run. Nothing starts the daemon at boot, so put `timer list` in your login script to have timers ring after one.
 
 ## The folder
 The socket, the saved timers and the log are in `$XDG_STATE_HOME/timer`, or else `~/.local/state/timer`.
 
-Removing the folder forgets its timers for good, though lines that were already due may still run. Within 5 seconds, each `timer wait` exits with 3 and says that its timer is gone. If `rm -r` says that the folder isn't empty, the daemon has just written to it, so try again.
+Removing the folder forgets its timers for good, though hooks that were already due may still run. Within 5 seconds, each `timer wait` exits with 3 and says that its timer is gone. If `rm -r` says that the folder isn't empty, the daemon has just written to it, so try again.
 
 Removing only the files in it forgets nothing while the daemon is running, since that saves the timers again within 2 seconds.
 
@@ -85,13 +85,13 @@ An older build may not be able to read a newer one's timers. It then calls the s
 - The wall clock measures a reboot, so countdowns aren't held while the machine is off, and a clock that comes up wrong changes them.
 - If the daemon is killed and there's no waiter to start another, nothing rings until your next command.
 - A missed timer's report is used up by the first command that prints it, even to /dev/null. It can also be repeated: by commands that start together, by every command while the disk is full, and by every command in a shell that exports its own `TIMER_NAME`.
-- A line isn't run if its folder has been moved or removed, and only the log says so. One that fails after the daemon has exited isn't logged as failed.
-- A line that has rung stays in the state file after `cancel` or `clear`, with any secret in it, until another timer rings over 10 minutes later.
-- A full disk stops every change, even `pause` and `cancel`, and a line that runs meanwhile runs again if the daemon is killed before there's room. If the disk can't sync at all, `list` and `wait` fail too.
-- A daemon that's starting thousands of lines at once can take over 2 seconds to replace a state file that's removed. A kill before then loses the timers.
+- A hook isn't run if its folder has been moved or removed, and only the log says so. One that fails after the daemon has exited isn't logged as failed.
+- A hook that has rung stays in the state file after `cancel` or `clear`, with any secret in it, until another timer rings over 10 minutes later.
+- A full disk stops every change, even `pause` and `cancel`, and a hook that runs meanwhile runs again if the daemon is killed before there's room. If the disk can't sync at all, `list` and `wait` fail too.
+- A daemon that's starting thousands of hooks at once can take over 2 seconds to replace a state file that's removed. A kill before then loses the timers.
 - No daemon can start while some process, even another user's, holds the abstract Unix socket that's named like the socket's path, or while the log is a link out of the folder.
 - A ring is kept for at least 10 minutes for a waiter that's out of touch, and one that's away for longer may miss it.
-- The daemon and every line that it runs keep the niceness and ulimits of the command that started the daemon.
+- The daemon and every hook that it runs keep the niceness and ulimits of the command that started the daemon.
 - The state file has no checksum, so damage that leaves it readable goes unnoticed.
 
 ## What's proved
@@ -112,18 +112,18 @@ Below, an *order* is what any command but `wait` asks of the daemon, and a *wait
 **Holds**
 - However late the daemon looks, and whatever the clocks read, it begins no step that's past a hold. A chain is held just if the step that ended is one that it holds after, and isn't its very last. Nothing in a held chain ends.
 - No order but `next` takes a chain to another step, and none changes where it holds. A pause or a resume leaves a held chain exactly as it was.
-- `next` moves a chain on by exactly one step, which gets its full length. It makes nothing ring, and runs no line.
+- `next` moves a chain on by exactly one step, which gets its full length. It makes nothing ring, and runs no hook.
 - Reading the two options, a held chain's row, `TIMER_HELD`, loading a held chain after a crash or a reboot, and that an older daemon turns the new orders down, are only tested.
 
 **Renaming**
-- A rename changes nothing of a timer but its name: not its time, its step, where it holds, its line, or whether it's running, paused, held or ended. The old name is then free, unless it's also the new one, and then nothing changes.
+- A rename changes nothing of a timer but its name: not its time, its step, where it holds, its hook, or whether it's running, paused, held or ended. The old name is then free, unless it's also the new one, and then nothing changes.
 - It never takes the name of another timer that hasn't ended, and loses no such timer. It's refused only for that, for an unknown name, or because it can't be saved.
-- The name that a waiter or a line is given, and renaming across an upgrade, are only tested.
+- The name that a waiter or a hook is given, and renaming across an upgrade, are only tested.
 
 **Endings**
 - When the daemon looks, a timer rings just if it's running and its time is up, and the ring has the right step, time and count. If it looks late, it ends all the steps whose time is up, as far as the first hold, and no others. Later steps keep their times. That it looks on time is only tested.
 - A ring counts as missed just if the daemon has only now started, or hasn't looked for 5 seconds or more. It's then kept until a command says that it has printed it. That the command really has is only tested.
-- Each ring of a timer that has a `--run` line queues that line, and no order takes it off the queue. Starting it, and trying again, are only tested.
+- Each ring of a timer that has a hook queues that hook, and no order takes it off the queue. Starting it, and trying again, are only tested.
 
 **Waiters**
 - An unfinished timer has no ring of its own for a waiter until a step ends, or with `--all` the last. After a ring, the daemon answers every waiter whose wait is over.
@@ -139,7 +139,7 @@ Below, an *order* is what any command but `wait` asks of the daemon, and a *wait
 
 **The daemon**
 - It listens and loads the timers only after it has taken a lock. That this lock keeps other daemons out for as long as it runs, and that racing commands end up with one daemon, are only tested.
-- Once it has started, it doesn't exit while a timer is unfinished, a command is connected, a line is queued or the file is out of date, unless it crashes, is killed or finds its folder gone or replaced. That it does exit is only tested.
+- Once it has started, it doesn't exit while a timer is unfinished, a command is connected, a hook is queued or the file is out of date, unless it crashes, is killed or finds its folder gone or replaced. That it does exit is only tested.
 - Nothing in the program asks for a signal to be sent, to a daemon or any other process. The process id that's looked up for the upgrade message is one that the system reported, and is above 0. The message, that the daemon outlives the command, and that killing it keeps an older build's timers, are only tested.
 
 ## What's checked as it runs

@@ -95,7 +95,7 @@ pub fn Board.apply(edit self, order: Order, now: Now) -> List<Timer> {
     :acknowledge(shown) => succeeds and every ring in shown { not @missed.has(ring) }
   }
 
-  // No order stops a command that's due from being run, not even a cancel.
+  // No order stops a hook that's due from being run, not even a cancel.
   claim @owed == old @owed
 
   // Nor does one take a ring from a waiter that hasn't had it yet.

@@ -9,7 +9,7 @@ import ./timer { Ring, Timer }
 // Shows timers as they are at one instant, in the reader's time zone.
 pub data Display { now: Now, zone: Zone }
 
-// A line for each timer, in order of name.
+// A row for each timer, in order of name.
 pub fn Display.table(self, timers: [Timer]) -> Text {
   rows = timers.sorted_by(timer => timer.name[..]).map(timer => @row(timer))
   unicode.format_table(rows, [])

@@ -23,7 +23,7 @@ fn chain(label: Str, rounds: Rounds) -> Kind {
   :countdown(Plan.of(steps, rounds) else panic("the steps are short"))
 }
 
-test "each kind of timer has its line" {
+test "each kind of timer has its row" {
   var timers = [
     started("tea", :countdown(Plan.once(3m))),
     started("eggs", :countdown(Plan.once(1m))),

@@ -6,7 +6,7 @@ import server/scenarios {
   CommandResult, main_host, move_clock, read_file, run_command, set_disk_fault, wait, write_file,
 }
 import ./machine {
-  daemon_is_running, latest_daemon, lines_told, on_machine, reboot, shell_runs, state_file, timer,
+  daemon_is_running, latest_daemon, hooks_told, on_machine, reboot, shell_runs, state_file, timer,
 }
 
 with scenarios
@@ -176,12 +176,12 @@ test "timers that ended during the same downtime are each reported once, with th
       """
 
     _ = timer("list")
-    expect lines_told(["ENDED_AT"]).map(ended => Text(ended.first_bytes(19)))
+    expect hooks_told(["ENDED_AT"]).map(ended => Text(ended.first_bytes(19)))
       == ["2027-03-01T09:03:00", "2027-03-01T09:07:00"]
   })
 }
 
-test "a timer that ended during downtime is reported once, and its command runs once" {
+test "a timer that ended during downtime is reported once, and its hook runs once" {
   on_machine(() => {
     _ = timer("start tea 3m --run bell")
     if each(false, true) {
@@ -198,11 +198,11 @@ test "a timer that ended during downtime is reported once, and its command runs 
 
     reboot(1s)
     _ = timer("list")
-    expect lines_told(["MISSED"]) == ["1"]
+    expect hooks_told(["MISSED"]) == ["1"]
   })
 }
 
-test "a chain keeps its place through downtime, and runs one command for all that it missed" {
+test "a chain keeps its place through downtime, and runs its hook once for all that it missed" {
   on_machine(() => {
     _ = timer("start study work=25m rest=5m --forever --run bell")
     reboot(2h + 26m)
@@ -212,7 +212,7 @@ test "a chain keeps its place through downtime, and runs one command for all tha
     }
 
     _ = timer("wait study")
-    expect lines_told(["COUNT", "MISSED"]) == ["9 1", "1 0"]
+    expect hooks_told(["COUNT", "MISSED"]) == ["9 1", "1 0"]
   })
 }
 
@@ -233,11 +233,11 @@ test "five seconds without a look at the clock is downtime, and less isn't" {
     wait(gap)
     latest_daemon().signal(:cont)
     expect run_command("list").stderr.contains("while the daemon was down") == is_downtime
-    expect lines_told(["MISSED"]) == [if is_downtime { "1" } else { "0" }]
+    expect hooks_told(["MISSED"]) == [if is_downtime { "1" } else { "0" }]
   })
 }
 
-test "a report isn't used up by a command that a timer runs, or lost with its timer" {
+test "a report isn't used up by a command that a hook runs, or lost with its timer" {
   on_machine(() => {
     _ = timer("start tea 3m")
     reboot(1h)
@@ -248,7 +248,7 @@ test "a report isn't used up by a command that a timer runs, or lost with its ti
   })
 }
 
-test "whatever fails, a missed timer is reported and its command runs" {
+test "whatever fails, a missed timer is reported and its hook runs" {
   on_machine(() => {
     _ = timer("start tea 3s --run bell")
     reboot(10s)

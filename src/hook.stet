@@ -1,4 +1,4 @@
-// The command that a timer runs when it ends.
+// Starts hooks. A hook is what `--run` gives a timer to run when it ends.
 import exec
 import io
 import system
@@ -14,7 +14,7 @@ const kept_variables: [Str] = [
   "DISPLAY", "WAYLAND_DISPLAY", "XAUTHORITY", "DBUS_SESSION_BUS_ADDRESS", "SSH_AUTH_SOCK", "TMUX",
 ]
 
-// If the folder has gone, the line isn't run somewhere else, where it could do harm.
+// If the folder has gone, the hook isn't run somewhere else, where it could do harm.
 const launcher = `cd -- "$1" && umask "$2" && exec /bin/sh -c -- "$3"`
 
 // A hook that runs `line` as if it were typed where this process was started.

@@ -164,7 +164,7 @@ pub fn shell_runs() -> List<ShellRun> {
   runs
 }
 
-// These variables, for each line that has run.
-pub fn lines_told(names: [Str]) -> List<Text> {
+// These variables, for each hook that has run.
+pub fn hooks_told(names: [Str]) -> List<Text> {
   shell_runs().map(run => names.map(name => run.variables["TIMER_{name}"]).join(" "))
 }

@@ -2,7 +2,7 @@
 import tasks
 import server/scenarios { main_host, move_clock, run_command, start_command, wait }
 import ./machine {
-  daemon_is_running, from_eight, lines_told, reboot, refusal, shell_runs, timer, wait_until,
+  daemon_is_running, from_eight, hooks_told, reboot, refusal, shell_runs, timer, wait_until,
 }
 
 with scenarios
@@ -20,7 +20,7 @@ test "next drops the running step without a ring, and later steps follow from it
 
     expect waiter.wait_for_exit(1s) == 0
     expect waiter.stdout() == "study (rest, round 1 of 2) ended at 08:15:00\n"
-    expect lines_told(["COUNT", "HELD"]) == ["1 0"]
+    expect hooks_told(["COUNT", "HELD"]) == ["1 0"]
     expect timer("wait study --all") == "study (rest, round 2 of 2) ended at 08:45:00\n"
   })
 }
@@ -33,7 +33,7 @@ test "a dropped step isn't counted among those that were missed" {
     reboot(31m)
     expect run_command("list").stderr
       == "timer: study (rest, round 2) ended at 08:30:00, while the daemon was down, as did 1 step before it\n"
-    expect lines_told(["COUNT"]) == ["2"]
+    expect hooks_told(["COUNT"]) == ["2"]
   })
 }
 
@@ -91,7 +91,7 @@ test "a held chain waits for next, whatever pauses and resumes it" {
     }
 
     expect timer("next study") == "study  running  5m left  rest, round 1 of 2, ends at 09:05:00\n"
-    expect lines_told(["STEP", "HELD"]) == ["work 1"]
+    expect hooks_told(["STEP", "HELD"]) == ["work 1"]
   })
 }
 
@@ -108,7 +108,7 @@ test "a snooze on a held chain runs the step that has just ended again" {
     wait_until("08:32")
     expect timer("next study") == "study  running  5m left  rest, round 1 of 2, ends at 08:37:00\n"
     wait(5m - 1s)
-    expect lines_told(["STEP", "ROUND", "COUNT", "HELD"]) == ["work 1 1 1", "work 1 1 1"]
+    expect hooks_told(["STEP", "ROUND", "COUNT", "HELD"]) == ["work 1 1 1", "work 1 1 1"]
   })
 }
 
@@ -149,7 +149,7 @@ test "a plain countdown isn't held" {
   from_eight(() => {
     _ = timer("start tea 3m --hold --run bell")
     wait_until("08:03")
-    expect timer("list") == "tea  ended  at 08:03:00\n" and lines_told(["HELD"]) == ["0"]
+    expect timer("list") == "tea  ended  at 08:03:00\n" and hooks_told(["HELD"]) == ["0"]
   })
 }
 
@@ -168,7 +168,7 @@ test "a chain holds after every step that has the label, and runs through the ot
     }
 
     expect timer("wait a --all") == "a (z, round 2 of 2) ended at 08:28:00\n"
-    expect lines_told(["STEP", "HELD"]).join(", ") == "x 1, y 0, x 1, z 0, x 1, y 0, x 1, z 0"
+    expect hooks_told(["STEP", "HELD"]).join(", ") == "x 1, y 0, x 1, z 0, x 1, y 0, x 1, z 0"
   })
 }
 
@@ -186,7 +186,7 @@ test "while the daemon is down, a chain goes only as far as its first hold" {
     reboot(24h)
     move_clock(each(0s, -48h, 48h))
     expect timer("list") == listed.stdout
-    expect lines_told(["COUNT", "MISSED", "HELD"]) == ["2 1 1"]
+    expect hooks_told(["COUNT", "MISSED", "HELD"]) == ["2 1 1"]
   })
 }
 

@@ -4,7 +4,7 @@ import sim
 import time
 import server/scenarios { HostProcess, main_host, start_command, wait }
 import ./machine {
-  from_eight, home_folder, latest_daemon, lines_told, socket_file, start_by_turns, state_file,
+  from_eight, home_folder, latest_daemon, hooks_told, socket_file, start_by_turns, state_file,
   timer, wait_until,
 }
 
@@ -53,8 +53,8 @@ test "wherever a daemon has got to when its folder is removed, it leaves the nex
     main_host().kill()
     expect timer("list") == row
 
-    // Only lines that were already due have run.
-    expect lines_told(["ENDED_AT"]).all(ended => time.parse(ended) is some(at) and at <= removed_at)
+    // Only hooks that were already due have run.
+    expect hooks_told(["ENDED_AT"]).all(ended => time.parse(ended) is some(at) and at <= removed_at)
   })
 }
 

@@ -1,11 +1,11 @@
 // Giving a timer another name.
 import tasks
 import server/scenarios { run_command, start_command, wait }
-import ./machine { from_eight, latest_daemon, lines_told, reboot, refusal, timer, wait_until }
+import ./machine { from_eight, latest_daemon, hooks_told, reboot, refusal, timer, wait_until }
 
 with scenarios
 
-test "a renamed countdown keeps its time and its line, and its old name is unknown" {
+test "a renamed countdown keeps its time and its hook, and its old name is unknown" {
   from_eight(() => {
     _ = timer("start t 10m --run bell")
     wait_until("08:04")
@@ -15,7 +15,7 @@ test "a renamed countdown keeps its time and its line, and its old name is unkno
     }
 
     wait_until("08:10")
-    expect lines_told(["NAME"]) == ["pasta"] and timer("list") == "pasta  ended  at 08:10:00\n"
+    expect hooks_told(["NAME"]) == ["pasta"] and timer("list") == "pasta  ended  at 08:10:00\n"
   })
 }
 
@@ -157,7 +157,7 @@ test "an ending from before a rename is reported once, under the name that it ha
     reboot(1h)
     expect run_command("TIMER_NAME=tea rename tea brew").exit_code == 0  // This leaves the report.
     expect run_command("list").stderr == "timer: tea ended at 08:03:00, while the daemon was down\n"
-    expect timer("list") == "brew  ended  at 08:03:00\n" and lines_told(["NAME"]) == ["tea"]
+    expect timer("list") == "brew  ended  at 08:03:00\n" and hooks_told(["NAME"]) == ["tea"]
   })
 }
 

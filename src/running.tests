@@ -1,11 +1,11 @@
-// The commands that timers run. The shell is a fake here, and test/hooks.sh uses the real one.
+// The hooks that timers run. The shell is a fake here, and test/hooks.sh uses the real one.
 import exec { Script }
 import server/scenarios { wait }
-import ./machine { daemon_is_running, lines_told, on_machine, shell_runs, timer }
+import ./machine { daemon_is_running, hooks_told, on_machine, shell_runs, timer }
 
 with scenarios
 
-test "a timer runs its command once, when it ends" {
+test "a timer runs its hook once, when it ends" {
   on_machine(() => {
     _ = timer("start tea 10s --run 'echo ready'")
     wait(9.9s)
@@ -15,15 +15,15 @@ test "a timer runs its command once, when it ends" {
     wait(1m)
     _ = timer("list")
     [run] = shell_runs() else panic("it ran again")
-    expect run.line == "echo ready" and lines_told(["NAME"]) == ["tea"]
+    expect run.line == "echo ready" and hooks_told(["NAME"]) == ["tea"]
   })
 }
 
-test "a chain's command is told each step and round" {
+test "a chain's hook is told each step and round" {
   on_machine(() => {
     _ = timer("start study work=2s rest=1s --rounds 2 --run bell")
     wait(10s)
-    expect lines_told(["STEP", "ROUND"]) == ["work 1", "rest 1", "work 2", "rest 2"]
+    expect hooks_told(["STEP", "ROUND"]) == ["work 1", "rest 1", "work 2", "rest 2"]
   })
 }
 
@@ -36,7 +36,7 @@ test "a paused or canceled timer runs nothing" {
   })
 }
 
-test "a command that hangs holds up neither its chain nor the daemon's exit" {
+test "a hook that hangs holds up neither its chain nor the daemon's exit" {
   on_machine(() => {
     Exec.register("/bin/sh", Script { steps: [:sleep(1h)] }, ["hang"])
     _ = timer("start drill 2s --rounds 3 --run hang")
@@ -45,7 +45,7 @@ test "a command that hangs holds up neither its chain nor the daemon's exit" {
   })
 }
 
-test "a command that the system can't start yet is tried again" {
+test "a hook that the system can't start yet is tried again" {
   on_machine(() => {
     _ = timer("start tea 1s --run bell")
     for _ in 0..5 { Exec.spawn.answer_next(:failed(:busy)) }
@@ -54,7 +54,7 @@ test "a command that the system can't start yet is tried again" {
   })
 }
 
-test "a command that had to wait for room isn't run again by the next daemon" {
+test "a hook that had to wait for room isn't run again by the next daemon" {
   on_machine(() => {
     _ = timer("start tea 1s --run bell")
     Exec.spawn.answer_next(:failed(:busy))
@@ -64,7 +64,7 @@ test "a command that had to wait for room isn't run again by the next daemon" {
   })
 }
 
-test "a command that can never start doesn't keep the daemon" {
+test "a hook that can never start doesn't keep the daemon" {
   on_machine(() => {
     _ = timer("start tea 1s --run bell")
     Exec.spawn.answer_next(:failed(each(:missing, :denied, :too_large, :invalid)))

@@ -16,7 +16,7 @@ pub fn is_name(text: Str) -> Bool {
 // read the order, and can still read one for any other chain.
 pub type Kind = countdown(Plan) | holding(Plan, Hold) | appointment(Moment) | stopwatch
 
-// A shell line to run at each ending, with the folder, variables and umask of its terminal.
+// What the shell runs at each ending, with the folder, variables and umask of its terminal.
 pub data Hook {
   line: Text,
   folder: Text,

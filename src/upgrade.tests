@@ -91,7 +91,7 @@ test "a command that can't read the daemon's answer doesn't advise a kill" {
   })
 }
 
-// This was written at 2027-01-06T16:08:56Z, by the last build that saved no umask with a line.
+// This was written at 2027-01-06T16:08:56Z, by the last build that saved no umask with a hook.
 const old_state: [u8] = embed "golden/before-umask.state"
 
 test "every kind of timer that an older build saved is kept" {

@@ -244,7 +244,7 @@ def waiters_that_come_back_get_only_half_the_files():
         for waiter in kept:
             assert finish(waiter)[0].startswith("a ended at")
 
-    eventually(lambda: os.path.exists("rings"), "the line didn't run")
+    eventually(lambda: os.path.exists("rings"), "the hook didn't run")
     time.sleep(1.5)  # That's long enough for the daemon to start it again.
     with open("rings") as rings:
         assert rings.read() == "rang\n"
@@ -316,7 +316,7 @@ def names_listed():
     return [row.split()[0] for row in timer("list").splitlines()]
 
 
-def a_daemon_that_is_starting_lines_leaves_the_next_folder_alone():
+def a_daemon_that_is_starting_hooks_leaves_the_next_folder_alone():
     for n in range(200):
         timer("start", f"old{n}", "4s", "--run", "touch rang")
 
@@ -326,7 +326,7 @@ def a_daemon_that_is_starting_lines_leaves_the_next_folder_alone():
     time.sleep(4)
     pathlib.Path("rang").unlink(missing_ok=True)
     os.kill(pid, signal.SIGCONT)
-    eventually(lambda: os.path.exists("rang"), "no line ran")
+    eventually(lambda: os.path.exists("rang"), "no hook ran")
 
     remove_folder()
     timer("start", "new", "1h")
@@ -388,7 +388,7 @@ SCENES = [
     orders_get_through_a_crowd_that_has_a_missed_timer_to_report,
     a_removed_socket_comes_back,
     a_daemon_whose_folder_is_removed_gives_way,
-    a_daemon_that_is_starting_lines_leaves_the_next_folder_alone,
+    a_daemon_that_is_starting_hooks_leaves_the_next_folder_alone,
     a_daemon_that_is_always_saving_leaves_the_next_folder_alone,
     an_emptied_folder_is_filled_again,
     a_crowd_of_waiters_gives_up_with_its_folder,
