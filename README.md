@@ -1,8 +1,22 @@
 # timer
 
-Named countdowns, stopwatches, appointments and repeating chains that all your terminals share, for Linux. The first command starts a daemon, which exits when nothing remains to be timed.
+`timer` keeps named timers that all your terminals share, on Linux. You can start a countdown in one terminal, and pause it or wait for it in another. It also has stopwatches, appointments, and chains of steps that repeat, such as work and rest.
 
-Build it with `stet build -o timer`, and put `timer` on your PATH.
+Build it with `stet build -o timer`, and try a countdown of three seconds:
+
+    $ ./timer start tea 3s
+    tea  running  3s left  ends at 08:00:03
+    $ ./timer wait tea
+    tea ended at 08:00:03
+    $ ./timer clear
+    tea  ended  at 08:00:03
+
+`start` returns at once, `wait` returns when the tea is ready, and `clear` forgets the timer now that it has ended. You'll see your own clock's times.
+
+A background process, the daemon, holds the timers. Your first command starts it, and it exits when nothing remains to be timed, so there's nothing to set up.
+
+## The commands
+Put `timer` on your PATH to use it as it's shown here. A timer that ends makes no sound by itself, so either wait for it, or use `--run` to give it something to run.
 
     timer start tea 3m --run 'notify-send "Tea is ready"'
     timer pause tea                 # from any terminal
@@ -64,7 +78,7 @@ A hook that acts on its own timer should call it `"$TIMER_NAME"`, as in `--run '
 Timers go on while the daemon is down, or the machine is asleep or off, though a chain goes only as far as its first hold. Your next command reports any that ended meanwhile, and their hooks are run. Nothing starts the daemon at boot, so put `timer list` in your login script to have timers ring after one.
 
 ## The folder
-The socket, the saved timers and the log are in `$XDG_STATE_HOME/timer`, or else `~/.local/state/timer`.
+The socket, the saved timers and the log are in `$XDG_STATE_HOME/timer`, or else `~/.local/state/timer`. The folder has to be yours, and closed to other users. The timers are in its state file, which is made with mode 600, and keeps any other mode that you give it.
 
 Removing the folder forgets its timers for good, though hooks that were already due may still run. Within 5 seconds, each `timer wait` exits with 3 and says that its timer is gone. If `rm -r` says that the folder isn't empty, the daemon has just written to it, so try again.
 
@@ -95,13 +109,13 @@ An older build may not be able to read a newer one's timers. It then calls the s
 - The state file has no checksum, so damage that leaves it readable goes unnoticed.
 
 ## What's proved
-The proofs about time are for lengths and dates of up to a few thousand years. They take the system's clocks, locks and files to work as they should.
+The compiler proves everything in this section. The proofs about time are for lengths and dates of up to a few thousand years. They take the system's clocks, locks and files to work as they should.
 
 Below, an *order* is what any command but `wait` asks of the daemon, and a *waiter* is a running `timer wait`. The daemon *looks* when it checks the timers against the clock, and a timer *rings* when the daemon finds that one of its steps has ended.
 
 **Clocks**
 - The wall clock has no part in a countdown's remaining time or a stopwatch's reading, except to measure a reboot. A new appointment's remaining time is the distance to it on that clock.
-- Across a reboot, a running countdown or stopwatch moves on by what the wall clock says has passed since the last save, or by the time since booting if that's more. Noticing a reboot, and saving again each minute and when the clock is set, are only tested.
+- Across a reboot, a running countdown or stopwatch moves on by what the wall clock says has passed since the last save, or by the time since booting if that's more.
 
 **Orders**
 - The daemon refuses an order just when the rules say so, or it can't be saved. A new timer is the one that was asked for, and runs from its beginning.
@@ -113,39 +127,54 @@ Below, an *order* is what any command but `wait` asks of the daemon, and a *wait
 - However late the daemon looks, and whatever the clocks read, it begins no step that's past a hold. A chain is held just if the step that ended is one that it holds after, and isn't its very last. Nothing in a held chain ends.
 - No order but `next` takes a chain to another step, and none changes where it holds. A pause or a resume leaves a held chain exactly as it was.
 - `next` moves a chain on by exactly one step, which gets its full length. It makes nothing ring, and runs no hook.
-- Reading the two options, a held chain's row, `TIMER_HELD`, loading a held chain after a crash or a reboot, and that an older daemon turns the new orders down, are only tested.
 
 **Renaming**
 - A rename changes nothing of a timer but its name: not its time, its step, where it holds, its hook, or whether it's running, paused, held or ended. The old name is then free, unless it's also the new one, and then nothing changes.
 - It never takes the name of another timer that hasn't ended, and loses no such timer. It's refused only for that, for an unknown name, or because it can't be saved.
-- The name that a waiter or a hook is given, and renaming across an upgrade, are only tested.
 
 **Endings**
-- When the daemon looks, a timer rings just if it's running and its time is up, and the ring has the right step, time and count. If it looks late, it ends all the steps whose time is up, as far as the first hold, and no others. Later steps keep their times. That it looks on time is only tested.
-- A ring counts as missed just if the daemon has only now started, or hasn't looked for 5 seconds or more. It's then kept until a command says that it has printed it. That the command really has is only tested.
-- Each ring of a timer that has a hook queues that hook, and no order takes it off the queue. Starting it, and trying again, are only tested.
+- When the daemon looks, a timer rings just if it's running and its time is up, and the ring has the right step, time and count. If it looks late, it ends all the steps whose time is up, as far as the first hold, and no others. Later steps keep their times.
+- A ring counts as missed just if the daemon has only now started, or hasn't looked for 5 seconds or more. It's then kept until a command says that it has printed it.
+- Each ring of a timer that has a hook queues that hook, and no order takes it off the queue.
 
 **Waiters**
 - An unfinished timer has no ring of its own for a waiter until a step ends, or with `--all` the last. After a ring, the daemon answers every waiter whose wait is over.
 - A waiter's timer is still found after a rename.
-- The daemon keeps recent rings for waiters that lost touch with it, and no order changes those. That it keeps the right ones is only tested.
-- It isn't proved that a waiter never gets the wrong ring, whether another timer's or an old one that was kept. That's only tested.
-- Accepting a waiter, what it prints, waking it at a cancel, reconnecting and giving up when the folder is removed are only tested.
+- No order changes the recent rings that the daemon keeps for waiters that lost touch with it.
 
 **Saving**
 - The daemon confirms a change only after saving it, and what's saved decodes to the same timers.
-- After a ring or a failed save, it treats the file as out of date until a save succeeds. That it then tries again, that it replaces a file that's removed, and what a command says about a failed save, are only tested.
-- The daemon saves and removes files only through the folder that it opened as it started, and never by a path that could lead to a later folder. Its socket is made by path, so that it serves nobody in a later folder is only tested, as is that nothing newly due rings once its own has gone.
+- After a ring or a failed save, it treats the file as out of date until a save succeeds.
+- When it saves the timers, it asks for a new state file to be closed to other users.
+- It saves and removes files only through the folder that it opened as it started, and never by a path that could lead to a later folder.
 
 **The daemon**
-- It listens and loads the timers only after it has taken a lock. That this lock keeps other daemons out for as long as it runs, and that racing commands end up with one daemon, are only tested.
-- Once it has started, it doesn't exit while a timer is unfinished, a command is connected, a hook is queued or the file is out of date, unless it crashes, is killed or finds its folder gone or replaced. That it does exit is only tested.
-- Nothing in the program asks for a signal to be sent, to a daemon or any other process. The process id that's looked up for the upgrade message is one that the system reported, and is above 0. The message, that the daemon outlives the command, and that killing it keeps an older build's timers, are only tested.
+- It listens and loads the timers only after it has taken a lock.
+- Once it has started, it doesn't exit while a timer is unfinished, a command is connected, a hook is queued or the file is out of date, unless it crashes, is killed or finds its folder gone or replaced.
+- Nothing in the program asks for a signal to be sent, to a daemon or any other process. The process id that's looked up for the upgrade message is one that the system reported, and is above 0.
 
-## What's checked as it runs
-Every command checks that the folder is yours and closed to others, and both ends of each connection check that the other is the same user. It's proved that those checks compare what the system reports, and that the folder isn't opened, a caller greeted or a daemon's greeting accepted unless they pass. That it's the right folder and connection that are checked is only tested. The tests fake the other user, and none runs as one.
+**Other users**
+
+These rules are checked each time that the program runs. What's proved is that the checks compare what the system reports, and that nothing goes ahead unless they pass.
+- A command opens the folder, and goes on to use it only if it's yours and closed to others.
+- The daemon greets a command, and a command accepts a greeting, only if the other end is the same user.
 
 ## What's only tested
-The jobs named above, and everything else: reading the command line, passing requests and answers over the socket, loading the saved timers, the text that's printed, starting the daemon, giving up on it, and sharing out its open files.
+Nothing in this section is proved.
+
+- **Clocks.** Tests check that a reboot is noticed, and that the timers are saved again each minute and when the clock is set.
+- **Holds.** Tests check how the two options are read, a held chain's row, `TIMER_HELD`, that a held chain is loaded after a crash or a reboot, and that an older daemon turns the new orders down.
+- **Renaming.** Tests check the name that a waiter or a hook is given, and renaming across an upgrade.
+- **Endings.** Tests check that the daemon looks on time, that a command really has printed a missed ring when it says so, and that a hook is started, and tried again if need be.
+- **Waiters.** Tests check that a waiter never gets the wrong ring, whether another timer's or an old one that was kept, and that the daemon keeps the right recent rings. They also check that a waiter is accepted, what it prints, and that it wakes at a cancel, reconnects, and gives up when the folder is removed.
+- **Saving.** Tests check that the daemon tries a failed save again, what a command says about one, that a removed file is replaced, and the mode that the file ends up with.
+- **A folder that's removed.** The socket is made by path, so only tests check that the daemon serves nobody in a later folder. They also check that nothing newly due rings once its own has gone.
+- **The daemon.** Tests check that its lock keeps other daemons out for as long as it runs, that racing commands end up with one daemon, that it outlives the command that started it, and that it does exit.
+- **Upgrading.** Tests check the upgrade message, and that killing an older build's daemon keeps its timers.
+- **Other users.** Tests check that it's the right folder and connection that are looked at. They fake the other user, and none runs as one.
+
+Everything else is only tested too. That includes reading the command line, passing requests and answers over the socket, loading the saved timers, the text that's printed, starting the daemon, giving up on it, and sharing out its open files.
 
 The tests run the real commands and daemon on a simulated machine, with races, kills, power cuts, a failing disk and a clock that's set. src/model.tests compares the whole program with a plain model, over generated commands, waits, kills and reboots, to the nearest 10 seconds. The scripts in test/ use real processes and signals, but never set the real clock, suspend or reboot.
+
+To check it all yourself, run `stet prove --thorough` and then `stet test --thorough --scripts`.
